@@ -1,0 +1,17 @@
+# Notes
+
+## Open questions
+- "Whoever sits beside his sister" could be either of two people, and yet every habit must read
+  only one way. So that habit is printed with the sister's name and a side: "whoever sits beside
+  his sister Mei, on Mei's left".
+- A round table can be turned, so some chair has to be fixed before "exactly one seating" can be
+  true. Here chair 1 is, by definition, where the plate was first set down.
+
+## What must always hold
+1. Exactly one seating fits what's printed on the puzzle sheet, and it's the one on the answer.
+2. In that seating the plate reaches everyone exactly once, and the ninth cousin's habit would have
+   sent it to someone who had already declined.
+3. Every habit reads only one way: however the cousins sit, it points at exactly one chair.
+4. I never have to guess. Sound pencil deductions lead from the sheet to the answer.
+5. The grade is that of the hardest deduction that I need: easier ones alone get stuck.
+6. The puzzle sheet doesn't give the answer away, and its marginal notes are never clues.
