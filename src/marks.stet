@@ -1,0 +1,42 @@
+// All that a solver has written on the sheet so far.
+import ./grid { Grid }
+import ./puzzle { Puzzle, first_chair }
+import ./seating { Chair, Cousin, table_size }
+
+// Nobody passes to the first chair, so its column of the passes grid stands for eating the
+// dumpling. The route then becomes one loop through all nine chairs.
+pub const eaten: Chair = first_chair
+
+pub data Marks {
+  seats: Grid,   // a row for each cousin, and a column for each chair
+  passes: Grid,  // a row for each chair that the plate leaves, and a column for where it goes
+}
+
+// The marks that the sheet is printed with.
+pub fn Marks.given(puzzle: Puzzle) -> Marks {
+  var marks = Marks { seats: Grid.blank(), passes: Grid.blank() }
+  for chair in 0..table_size { marks.passes.strike(chair, chair) }
+  for arrow in puzzle.arrows { marks.passes.ring(arrow.from, arrow.to) }
+  for given in puzzle.seated { marks.seats.ring(given.cousin, given.chair) }
+  marks
+}
+
+pub fn Marks.settled(self) -> Marks {
+  var marks = self
+  marks.seats.settle()
+  marks.passes.settle()
+  marks
+}
+
+pub fn Marks.sitter(self, chair: Chair) -> Cousin? { @seats.only_row(chair) }
+
+// Where the plate went from this chair, if it's known to have been passed on.
+pub fn Marks.arrow_from(self, chair: Chair) -> Chair? {
+  to = try @passes.only_column(chair)
+  if to == eaten { none } else { to }
+}
+
+// How many cells of settled marks have yet to be struck out.
+pub fn Marks.doubt(self) -> Int { @seats.open_count() + @passes.open_count() - 2 * table_size }
+
+pub fn Marks.is_solved(self) -> Bool { @doubt() == 0 }
