@@ -49,7 +49,7 @@ pub fn Habit.target(self, seating: Seating, from: Chair) -> Chair {
     :toward(a) => chair_along(from, shorter_side(from, chair_of(seating, a)), 1)
     :neighbor(age) => chair_by_age(seating, from, 1, age)
     :opposite(age) => chair_by_age(seating, from, 4, age)
-    :first_of(a, b, side) => first_chair(from, side, chair_of(seating, a), chair_of(seating, b))
+    :first_of(a, b, side) => nearer_chair(from, side, chair_of(seating, a), chair_of(seating, b))
     :midway(a, b) => chair_midway(chair_of(seating, a), chair_of(seating, b))
   }
 }
@@ -67,7 +67,7 @@ fn chair_by_age(seating: Seating, from: Chair, seats: Distance, age: Age) -> Cha
   if age.prefers(seating[left], seating[right]) { left } else { right }
 }
 
-pub fn first_chair(from: Chair, side: Side, a: Chair, b: Chair) -> Chair {
+pub fn nearer_chair(from: Chair, side: Side, a: Chair, b: Chair) -> Chair {
   if seats_going(side, from, a) < seats_going(side, from, b) { a } else { b }
 }
 
