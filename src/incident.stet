@@ -1,0 +1,76 @@
+// Revises drafts until one can be solved by deductions of just the right grade.
+import random { Rng }
+import ./deduction { Deduction, Grade, deduce, deductions_up_to, grade_of }
+import ./draft { Draft }
+import ./family { Family }
+import ./uniqueness { Verified, verify }
+
+// All that the two sheets are drawn from.
+pub type Incident {
+  pub readonly seed: u64,
+  pub readonly grade: Grade,
+  pub readonly family: Family,
+  pub readonly verified: Verified,
+}
+  claim grade_of(@verified.puzzle) == @grade
+
+table arrow_count(grade: Grade) -> Size {
+  :easy   => 4
+  :medium => 4
+  :hard   => 3
+}
+
+table name_count(grade: Grade) -> Size {
+  :easy   => 2
+  :medium => 1
+  :hard   => 1
+}
+
+// The easier deductions have to leave at least this many cells in doubt, so that the grade isn't
+// earned by the last two cousins alone.
+const min_doubt_left = 30
+
+// A draft that hasn't come right after this many revisions seldom does, and a new one is quicker.
+const max_revisions = 400
+
+// The same seed and grade always give the same incident.
+pub fn generate(seed: u64, grade: Grade) -> Incident {
+  claim result.seed == seed and result.grade == grade
+
+  var rng = random.stream(seed, Int(grade))
+  family = Family.draw(edit rng)
+  loop {
+    draft = polish(family, grade, edit rng) else continue
+    verified = verify(draft.puzzle(), draft.seating) else panic("a deduction was unsound")
+    if grade_of(verified.puzzle) != grade { panic("a polished draft has the wrong grade") }
+    return Incident { seed, grade, family, verified }
+  }
+}
+
+// Draws a draft, and keeps each revision that's no worse, until there's nothing wrong with it.
+fn polish(family: Family, grade: Grade, edit rng: Rng) -> Draft? {
+  allowed = deductions_up_to(grade)
+  easier = allowed.filter(deduction => deduction.grade() != grade)
+  var draft = Draft.draw(family, arrow_count(grade), name_count(grade), edit rng)
+  var faults = count_faults(draft, allowed, easier)
+  for _ in 0..max_revisions {
+    revised = draft.revised(family, edit rng)
+    if revised.monotony() > draft.monotony() { continue }
+    revised_faults = count_faults(revised, allowed, easier)
+    if revised.monotony() < draft.monotony() or revised_faults <= faults {
+      draft = revised
+      faults = revised_faults
+    }
+
+    if faults == 0 and draft.monotony() == 0 { return draft }
+  }
+
+  none
+}
+
+// The cells that the allowed deductions leave in doubt, plus those that the easier ones should
+// have.
+fn count_faults(draft: Draft, allowed: [Deduction], easier: [Deduction]) -> Int {
+  puzzle = draft.puzzle()
+  deduce(puzzle, allowed).doubt() + max(min_doubt_left - deduce(puzzle, easier).doubt(), 0)
+}
