@@ -1,9 +1,5 @@
-import ./examples { dinner, dinner_habits, dinner_seating }
+import ./examples { dinner, dinner_habits, dinner_seating, marks_with }
 import ./marks { eaten }
-
-fn marks_with(passes: [(Int, Int)], named_chairs: [Int]) -> Marks {
-  Marks.given(dinner(passes, named_chairs)).settled()
-}
 
 fn after(deduction: Deduction, marks: Marks) -> Marks {
   deduction.apply(dinner_habits, marks) else panic("the deduction should tell something")

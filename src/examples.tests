@@ -1,4 +1,5 @@
 // A dinner that was worked out by hand, for several modules' tests.
+import ./marks { Marks }
 import ./puzzle { Arrow, Habits, Placement, Puzzle }
 import ./seating { Seating }
 
@@ -24,4 +25,8 @@ pub fn dinner(passes: [(Int, Int)], named_chairs: [Int]) -> Puzzle {
     arrows: passes.map(((from, to)) => Arrow { from, to }),
     seated: named_chairs.map(chair => Placement { cousin: dinner_seating[chair], chair }),
   }
+}
+
+pub fn marks_with(passes: [(Int, Int)], named_chairs: [Int]) -> Marks {
+  Marks.given(dinner(passes, named_chairs)).settled()
 }

@@ -1,11 +1,7 @@
 import random
-import ./examples { dinner }
+import ./examples { marks_with }
 import ./grid { Line, lines_where }
 import ./seating { Seating }
-
-fn marks_with(passes: [(Int, Int)], named_chairs: [Int]) -> Marks {
-  Marks.given(dinner(passes, named_chairs)).settled()
-}
 
 fn Prospects.open_passes(self) -> List<Line> { lines_where(to => @passes[to]) }
 

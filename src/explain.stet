@@ -1,0 +1,144 @@
+// Puts the steps of a worked solution into words.
+import ./deduction { run_ending_at }
+import ./family { Family, chair_number }
+import ./grid { Grid, Line, lines_where }
+import ./marks { Marks, eaten }
+import ./seating { Chair, table_size }
+import ./working { Step }
+
+// What the step strikes out, and why.
+pub fn reasoning(step: Step, family: Family) -> Text {
+  Step { before, struck, .. } = step
+  match step.deduction {
+    :no_loop(chair) => {
+      start = run_ending_at(before, chair)[0]
+      act = if start == eaten { "eat it" } else { "pass to {chair_number(start)}" }
+      "Chair {chair_number(chair)} can’t {act}, or someone would be missed."
+    }
+    :follow_habit(chair) => "By habit, {sitters(before, chair, family)} in {chair_number(chair)} {options(struck, chair)}."
+    :match_arrow(chair) => "Only {sitters(struck, chair, family)} could {arrow(before, chair)}."
+    :read_back(chair) =>
+      "For {sitters(before, chair, family)} to {arrow(before, chair)}, {seat_news(step, family)}."
+    :cross_check(chair) => {
+      var left = List<Text>()
+      if struck.seats != before.seats { left.push("holds {sitters(struck, chair, family)}") }
+      if struck.passes != before.passes { left.push(options(struck, chair)) }
+      "Match habits to open passes: chair {chair_number(chair)} {listed(left, "and")}."
+    }
+    :look_ahead(chair) => {
+      sitter = "{sitters(before, chair, family)} in {chair_number(chair)}"
+      "{sitter} {options(before, chair)}, so {seat_news(step, family)}."
+    }
+    :two_cousins(a, b) => {
+      shared = chairs(before.seats.open_columns(a), "and")
+      "{family.name(a)} and {family.name(b)} have only chairs {shared}, so nobody else sits there."
+    }
+    :two_chairs(a, b) => {
+      sharers = cousins(before.seats.open_rows(a), "and", family)
+      "Chairs {chairs([a, b], "and")} have only {sharers}, who therefore sit nowhere else."
+    }
+    :whoever_sits(chair) => {
+      cases = "Chair {chair_number(chair)} holds {sitters(before, chair, family)}"
+      "{cases}. Whichever habit applies, {seat_news(step, family)}."
+    }
+    :wherever_sits(cousin) => {
+      cases = "{family.name(cousin)} is in {chairs(before.seats.open_columns(cousin), "or")}"
+      "{cases}. From whichever chair, the habit means that {seat_news(step, family)}."
+    }
+  }
+}
+
+// The names and arrows that can be written in after the step.
+pub fn gains(step: Step, family: Family) -> List<Text> {
+  after = step.struck.settled()
+  var found = List<Text>()
+  for chair in 0..table_size {
+    if step.before.sitter(chair) is none and after.sitter(chair) is some(cousin) {
+      found.push("{family.name(cousin)} in {chair_number(chair)}")
+    }
+  }
+
+  for chair in 0..table_size {
+    if step.before.passes.only_column(chair) is none
+        and after.passes.only_column(chair) is some(to) {
+      from = chair_number(chair)
+      found.push(if to == eaten { "{from} ate it" } else { "{from}→{chair_number(to)}" })
+    }
+  }
+
+  found
+}
+
+// Describes the seats that the step strikes out, a row or a column at a time, the fullest first.
+fn seat_news(step: Step, family: Family) -> Text {
+  now = step.struck.seats
+  var told = step.before.seats, facts = List<Text>()
+  loop {
+    lines = lines_where(_ => true)
+    cousin = lines.max_by(row => untold_chairs(told, now, row).size) else panic("there are nine")
+    chair =
+      lines.max_by(column => untold_sitters(told, now, column).size) else panic("there are nine")
+    lost_chairs = untold_chairs(told, now, cousin)
+    lost_sitters = untold_sitters(told, now, chair)
+    if lost_chairs.is_empty() { return listed(facts, "and") }
+
+    if lost_chairs.size >= lost_sitters.size {
+      facts.push(cousin_fact(family.name(cousin), now.open_columns(cousin), lost_chairs))
+      for lost in lost_chairs { told.strike(cousin, lost) }
+      if now.only_column(cousin) is some(only) { told.ring(cousin, only) }
+    } else {
+      facts.push(chair_fact(chair, now.open_rows(chair), lost_sitters, family))
+      for lost in lost_sitters { told.strike(lost, chair) }
+      if now.only_row(chair) is some(only) { told.ring(only, chair) }
+    }
+  }
+}
+
+fn untold_chairs(told: Grid, now: Grid, cousin: Line) -> List<Line> {
+  told.open_columns(cousin).filter(chair => not now.is_open(cousin, chair))
+}
+
+fn untold_sitters(told: Grid, now: Grid, chair: Line) -> List<Line> {
+  told.open_rows(chair).filter(cousin => not now.is_open(cousin, chair))
+}
+
+fn cousin_fact(name: Str, left: [Line], lost: [Line]) -> Text {
+  if left.size <= lost.size { return "{name} must be in {chairs(left, "or")}" }
+  "{name} can’t be in {chairs(lost, "or")}"
+}
+
+fn chair_fact(chair: Chair, left: [Line], lost: [Line], family: Family) -> Text {
+  subject = "chair {chair_number(chair)}"
+  if left.size <= lost.size { return "{subject} must hold {cousins(left, "or", family)}" }
+  "{subject} can’t hold {cousins(lost, "or", family)}"
+}
+
+fn sitters(marks: Marks, chair: Chair, family: Family) -> Text {
+  cousins(marks.seats.open_rows(chair), "or", family)
+}
+
+fn arrow(marks: Marks, from: Chair) -> Text {
+  "pass from {chair_number(from)} to {chairs(marks.passes.open_columns(from), "or")}"
+}
+
+fn options(marks: Marks, from: Chair) -> Text {
+  targets = marks.passes.open_columns(from).filter(to => to != eaten)
+  if targets.is_empty() { return "eats it" }
+  or_eats = if marks.passes.is_open(from, eaten) { ", or eats it" } else { "" }
+  "passes to {chairs(targets, "or")}{or_eats}"
+}
+
+fn chairs(lines: [Line], conjunction: Str) -> Text {
+  listed(lines.map(chair => "{chair_number(chair)}"), conjunction)
+}
+
+// Three or more cousins go by their initials.
+fn cousins(lines: [Line], conjunction: Str, family: Family) -> Text {
+  names = lines.map(one => "{if lines.size < 3 { family.name(one) } else { family.initial(one) }}")
+  listed(names, conjunction)
+}
+
+fn listed(items: [Text], conjunction: Str) -> Text {
+  last = items.size - 1
+  if last == 0 { items[0] } else { "{items[..last].join(", ")} {conjunction} {items[last]}" }
+}
