@@ -24,13 +24,14 @@ pub Point is Shown {
 
 fn short(number: F64) -> Text { "{(number * 100.0).round() / 100.0}" }
 
-pub table Paper | ground: Str | ink: Str  | dim: Str  | accent: Str | pale: Str | pencil: Str {
-  blue          | "#17457f"   | "#f2f7fd" | "#a9c6ea" | "#ffe39a"   | "#e9f1fb" | "#14365f"
-  white         | "#ffffff"   | "#173f75" | "#4f73a3" | "#a8431b"   | "#edf3fb" | "#14365f"
+pub table Paper | ground: Str | ink: Str  | dim: Str  | accent: Str {
+  blue          | "#17457f"   | "#f2f7fd" | "#a9c6ea" | "#ffe39a"
+  white         | "#ffffff"   | "#173f75" | "#4f73a3" | "#b0401a"
 }
 
-// `pale` is for the spaces to write in, and `pencil` for what's written in them.
-pub type Tone = clear | ground | ink | dim | accent | pale | pencil | hatched
+// A pencil doesn't show on blue, so the spaces to write in are `pale`. The three tones after it
+// are for drawing on those.
+pub type Tone = clear | ground | ink | dim | accent | hatched | pale | pencil | faint | red
 
 pub table Pen | tone: Tone | width: F64 | dashes: Str {
   no_line     | :clear     | 0.0        | "none"
@@ -39,9 +40,10 @@ pub table Pen | tone: Tone | width: F64 | dashes: Str {
   fine        | :dim       | 0.15       | "none"
   hidden      | :dim       | 0.25       | "1.2 1"
   center      | :dim       | 0.15       | "5 1.2 0.6 1.2"
-  pass        | :accent    | 0.5        | "none"
-  unmade_pass | :accent    | 0.35       | "0.5 1.1"
   pencil      | :pencil    | 0.3        | "none"
+  faint       | :faint     | 0.15       | "none"
+  pass        | :red       | 0.5        | "none"
+  unmade_pass | :red       | 0.35       | "0.5 1.1"
 }
 
 pub type Anchor = start | middle | end
@@ -68,9 +70,11 @@ fn Canvas.color(self, tone: Tone) -> Str {
     :ink => @paper.ink
     :dim => @paper.dim
     :accent => @paper.accent
-    :pale => @paper.pale
-    :pencil => @paper.pencil
     :hatched => "url(#hatching)"
+    :pale => "#edf3fb"
+    :pencil => "#14365f"
+    :faint => "#7f9cc4"
+    :red => "#b0401a"
   }
 }
 
