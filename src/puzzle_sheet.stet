@@ -5,6 +5,7 @@ import ./family { Family }
 import ./frame
 import ./plan
 import ./puzzle { Puzzle }
+import ./schedule
 
 const preface = """
   The last dumpling has been offered all round the table. Each of the nine cousins has one habit
@@ -31,6 +32,8 @@ pub fn draw(puzzle: Puzzle, family: Family, seed: u64, grade: Grade, paper: Pape
   }
 
   draw_rules(edit canvas)
+  schedule.draw_schedule(edit canvas, puzzle, family)
+  schedule.draw_route_spaces(edit canvas, puzzle, family)
   canvas.svg("{frame.title}: {grade.name} puzzle {seed}")
 }
 
