@@ -43,7 +43,7 @@ pub table Pen | tone: Tone | width: F64 | dashes: Str {
   pencil      | :pencil    | 0.3        | "none"
   faint       | :faint     | 0.15       | "none"
   pass        | :red       | 0.5        | "none"
-  unmade_pass | :red       | 0.35       | "0.5 1.1"
+  unmade_pass | :pencil    | 0.35       | "0.5 1.1"
 }
 
 pub type Anchor = start | middle | end
@@ -134,14 +134,18 @@ pub fn Canvas.label(edit self, center: Point, words: Str, style: Style) {
 }
 
 // Returns the baseline of the line that would come next.
-pub fn Canvas.paragraph(edit self, start: Point, width: F64, words: Str, style: Style) -> Point {
+pub fn Canvas.lines(edit self, start: Point, lines: [Text], style: Style) -> Point {
   var position = start
-  for line in wrap(words, style.size, width) {
+  for line in lines {
     @text(position, line, style)
     position.y += style.line_height()
   }
 
   position
+}
+
+pub fn Canvas.paragraph(edit self, start: Point, width: F64, words: Str, style: Style) -> Point {
+  @lines(start, wrap(words, style.size, width), style)
 }
 
 pub fn Canvas.svg(self, title: Str) -> Text {

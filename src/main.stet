@@ -1,11 +1,12 @@
 import cli
 import io
+import ./answer_sheet
 import ./canvas { Paper }
 import ./deduction { Grade }
 import ./incident { generate }
 import ./puzzle_sheet
 
-// Draws a logic puzzle about nine cousins and the last dumpling, as SVG.
+// Draws a logic puzzle about nine cousins and the last dumpling, and its answer, as SVG.
 data Options {
   grade: Grade = :easy,  // how hard the puzzle is
   seed: u64?,            // the drawing number, which repeats a puzzle; random if left out
@@ -24,15 +25,18 @@ fn run(options: Options) {
   seed = options.seed else u64(Random.below(random_seeds))
   folder: Path = options.out?.path() else "."
   made = generate(seed, options.grade)
-  sheet = puzzle_sheet.draw(made.verified.puzzle, made.family, seed, made.grade, options.paper)
-  io.make_folders(folder)
-  save(folder, "dumpling-{made.grade.name}-{seed}.svg", sheet)
-}
+  puzzle = puzzle_sheet.draw(made.verified.puzzle, made.family, seed, made.grade, options.paper)
+  answer = answer_sheet.draw(made, options.paper)
 
-fn save(folder: Path, name: Str, sheet: Str) {
-  path: Path = "{folder}/{name}"
-  io.save(path, sheet)
-  Console.print("{path}")
+  // The answer is saved first, so that a run that's cut short leaves no puzzle without one.
+  name = "dumpling-{made.grade.name}-{seed}"
+  puzzle_path: Path = "{folder}/{name}.svg"
+  answer_path: Path = "{folder}/{name}-answer.svg"
+  io.make_folders(folder)
+  io.save(answer_path, answer)
+  io.save(puzzle_path, puzzle)
+  Console.print("{puzzle_path}")
+  Console.print("{answer_path}")
 }
 
 fn main() -> u8 {

@@ -1,5 +1,5 @@
 // These tests run the real main on a simulated machine.
-import server/scenarios { CommandResult, read_file, run_command }
+import server/scenarios { CommandResult, read_file, run_command, write_file }
 
 fn with_tool(scene: fn()) {
   scenarios.run(main, autostart: false, files: [("taken", "")], scene)
@@ -9,11 +9,15 @@ fn saved(path: Str) -> Text {
   read_file(path) else panic("the file should have been saved")
 }
 
-test "it saves a sheet that's named for its grade and seed" with scenarios {
+test "it saves two sheets that are named for their grade and seed" with scenarios {
   with_tool(() => {
-    expect run_command("--seed 5 --grade hard --out new/folder")
-      == CommandResult { stdout: "new/folder/dumpling-hard-5.svg\n" }
+    expect run_command("--seed 5 --grade hard --out new/folder") == CommandResult {
+      stdout: "new/folder/dumpling-hard-5.svg\nnew/folder/dumpling-hard-5-answer.svg\n",
+    }
+
     expect saved("new/folder/dumpling-hard-5.svg").contains("hard puzzle 5</title>")
+    expect saved("new/folder/dumpling-hard-5-answer.svg")
+      .contains("answer to hard puzzle 5</title>")
   })
 }
 
@@ -45,5 +49,13 @@ test "a folder that can't be made exits with 1" with scenarios {
   with_tool(() => {
     expect run_command("-s 1 -o taken")
       == CommandResult { exit_code: 1, stderr: "no-you-have-it: \"taken\": it isn't a folder\n" }
+  })
+}
+
+test "no puzzle is left without its answer" with scenarios {
+  with_tool(() => {
+    write_file("dumpling-easy-1-answer.svg/in-the-way", "")
+    expect run_command("-s 1").exit_code == 1
+    expect read_file("dumpling-easy-1.svg") is none
   })
 }

@@ -1,7 +1,7 @@
 // The table as seen from above, with its chairs and the passes across it.
 import ./canvas { Canvas, Point, Style, arc, at }
 import ./family { chair_number }
-import ./puzzle { Arrow, first_chair }
+import ./puzzle { Arrow, Route, first_chair, last_turn }
 import ./seating { Chair, seats_going, shorter_side, table_size }
 
 pub const scale = 20
@@ -94,6 +94,35 @@ pub fn draw_measured_arrows(edit canvas: Canvas, arrows: [Arrow]) {
 
     canvas.label(spots[index].polar(turn, -1.6), length, Style { size: 2.0, tone: :pencil, turn })
   }
+}
+
+// Draws every pass with its number, and the one to `refused` that the ninth cousin didn't make.
+pub fn draw_route(edit canvas: Canvas, route: Route, refused: Chair) {
+  arrows = List.filled_by(last_turn, turn => Arrow { from: route[turn], to: route[turn + 1] })
+  draw_unmade_pass(edit canvas, route[last_turn], refused)
+  for arrow in arrows { draw_arrow(edit canvas, arrow) }
+  for turn, spot in label_spots(arrows, 3.5) {
+    canvas.circle(spot, 1.9, :pass, :pale)
+    canvas.label(spot, "{turn + 1}", Style { size: 2.6, tone: :red, face: :bold })
+  }
+
+  canvas.circle(seat(route[last_turn]), seat_radius - 0.7, :pass)
+  canvas.label(seat(route[last_turn]).moved(0.0, 4.0), "ATE IT", Style {
+    size: 2.3,
+    tone: :red,
+    face: :bold,
+  })
+}
+
+// It's curved, since a real pass may have come the other way between the same two chairs.
+fn draw_unmade_pass(edit canvas: Canvas, from: Chair, to: Chair) {
+  bearing = bowl(from).bearing(bowl(to))
+  middle = bowl(from).polar(bearing, bowl(from).distance(bowl(to)) / 2.0)
+  bend = middle.polar(middle.bearing(center), 6.0)
+  tail = bowl(from).polar(bowl(from).bearing(bend), bowl_radius + 0.9)
+  tip = bowl(to).polar(bowl(to).bearing(bend), bowl_radius + 0.9)
+  canvas.path("M{tail} Q{bend} {tip}", :unmade_pass)
+  canvas.arrowhead(tip, bend.bearing(tip), 2.2, :pencil)
 }
 
 fn draw_arrow(edit canvas: Canvas, arrow: Arrow) {
