@@ -9,6 +9,7 @@ import ./plan
 import ./puzzle { Route, last_turn }
 import ./schedule { ordinal }
 import ./seating { Chair }
+import ./section
 import ./working { Step, work_out }
 
 pub fn draw(incident: Incident, paper: Paper) -> Text {
@@ -19,6 +20,7 @@ pub fn draw(incident: Incident, paper: Paper) -> Text {
 
   var canvas = Canvas(paper)
   frame.draw_frame(edit canvas, :answer, seed, grade, verdict(incident, route[last_turn], refused))
+  section.draw_section(edit canvas, :answer, seed)
   plan.draw_table(edit canvas)
   plan.draw_route(edit canvas, route, refused)
   for chair, cousin in verified.answer { plan.write_name(edit canvas, chair, family.name(cousin)) }

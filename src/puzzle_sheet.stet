@@ -6,6 +6,7 @@ import ./frame
 import ./plan
 import ./puzzle { Puzzle }
 import ./schedule
+import ./section
 
 const preface = """
   The last dumpling has been offered all round the table. Each of the nine cousins has one habit
@@ -25,6 +26,7 @@ const rules = [
 pub fn draw(puzzle: Puzzle, family: Family, seed: u64, grade: Grade, paper: Paper) -> Text {
   var canvas = Canvas(paper)
   frame.draw_frame(edit canvas, :puzzle, seed, grade, preface)
+  section.draw_section(edit canvas, :puzzle, seed)
   plan.draw_table(edit canvas)
   plan.draw_measured_arrows(edit canvas, puzzle.arrows)
   for given in puzzle.seated {
