@@ -5,6 +5,7 @@ import ./family { Family, chair_number }
 import ./frame { draw_heading, left_edge, right_edge, title_block_top }
 import ./incident { Incident }
 import ./lettering { text_width, wrap }
+import ./margin
 import ./plan
 import ./puzzle { Route, last_turn }
 import ./schedule { ordinal }
@@ -21,6 +22,7 @@ pub fn draw(incident: Incident, paper: Paper) -> Text {
   var canvas = Canvas(paper)
   frame.draw_frame(edit canvas, :answer, seed, grade, verdict(incident, route[last_turn], refused))
   section.draw_section(edit canvas, :answer, seed)
+  margin.draw_notes(edit canvas, :answer, seed)
   plan.draw_table(edit canvas)
   plan.draw_route(edit canvas, route, refused)
   for chair, cousin in verified.answer { plan.write_name(edit canvas, chair, family.name(cousin)) }
