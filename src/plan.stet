@@ -85,14 +85,14 @@ pub fn draw_measured_arrows(edit canvas: Canvas, arrows: [Arrow]) {
     bearing = bowl(arrow.from).bearing(bowl(arrow.to))
     turn = if bearing < 0.0 { bearing + 90.0 } else { bearing - 90.0 }
     draw_arrow(edit canvas, arrow)
-    canvas.label(spots[index].polar(turn, 1.7), seats, Style {
+    canvas.label(spots[index].polar(turn, 2.1), seats, Style {
       size: 2.4,
       tone: :red,
       face: :bold,
       turn,
     })
 
-    canvas.label(spots[index].polar(turn, -1.6), length, Style { size: 2.0, tone: :pencil, turn })
+    canvas.label(spots[index].polar(turn, -1.8), length, Style { size: 2.0, tone: :pencil, turn })
   }
 }
 
