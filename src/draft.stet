@@ -10,7 +10,7 @@ pub type Draft {
   route: Route,
   habits: [Habit; table_size],
   arrow_turns: List<Int>,
-  named_chairs: List<Int>,
+  named_turns: List<Int>,  // never the last, since the eater's name is the punch line
 }
 
 pub fn Draft.draw(family: Family, arrow_count: Size, name_count: Size, edit rng: Rng) -> Draft {
@@ -23,7 +23,7 @@ pub fn Draft.draw(family: Family, arrow_count: Size, name_count: Size, edit rng:
     route,
     habits: [:to_chair(first_chair); table_size],
     arrow_turns: rng.sample(List.filled_by(last_turn, turn => turn), arrow_count),
-    named_chairs: rng.sample(List.filled_by(table_size, chair => chair), name_count),
+    named_turns: rng.sample(List.filled_by(last_turn, turn => turn), name_count),
   }
 
   for turn in 0..table_size { draft.redraw_habit(turn, family, edit rng) }
@@ -33,10 +33,11 @@ pub fn Draft.draw(family: Family, arrow_count: Size, name_count: Size, edit rng:
 // The clues are in order of chair, since the order of the turns would give the route away.
 pub fn Draft.puzzle(self) -> Puzzle {
   arrows = @arrow_turns.map(turn => Arrow { from: @route[turn], to: @route[turn + 1] })
+  named_chairs = @named_turns.map(turn => @route[turn]).sorted()
   Puzzle {
     habits: @habits,
     arrows: arrows.sorted_by(arrow => arrow.from),
-    seated: @named_chairs.sorted().map(chair => Placement { cousin: @seating[chair], chair }),
+    seated: named_chairs.map(chair => Placement { cousin: @seating[chair], chair }),
   }
 }
 
@@ -44,17 +45,17 @@ pub fn Draft.puzzle(self) -> Puzzle {
 pub fn Draft.revised(self, family: Family, edit rng: Rng) -> Draft {
   var draft = self
   match rng.below(6) {
-    0 => move_one(edit draft.arrow_turns, last_turn, edit rng)
-    1 => move_one(edit draft.named_chairs, table_size, edit rng)
+    0 => move_one(edit draft.arrow_turns, edit rng)
+    1 => move_one(edit draft.named_turns, edit rng)
     else => draft.redraw_habit(rng.below(table_size), family, edit rng)
   }
 
   draft
 }
 
-fn move_one(edit chosen: List<Int>, limit: Int, edit rng: Rng) {
-  other = rng.below(limit)
-  if not chosen.is_empty() and not chosen.has(other) { chosen[rng.below(chosen.size)] = other }
+fn move_one(edit turns: List<Int>, edit rng: Rng) {
+  other = rng.below(last_turn)
+  if not turns.is_empty() and not turns.has(other) { turns[rng.below(turns.size)] = other }
 }
 
 // Picks a kind first and then a habit of that kind, or the kinds with two names would swamp the

@@ -16,6 +16,7 @@ test "a draft's own seating fits it, however it's revised" (
     puzzle = draft.puzzle()
     expect puzzle.fits(draft.seating) and puzzle.route(draft.seating) == draft.route
     expect Set.of(puzzle.arrows).size == arrows and Set.of(puzzle.seated).size == names
+    expect puzzle.seated.all(given => given.chair != draft.route[last_turn])
     draft = draft.revised(family, edit rng)
   }
 }
