@@ -101,7 +101,7 @@ pub fn draw_route(edit canvas: Canvas, route: Route, refused: Chair) {
   arrows = List.filled_by(last_turn, turn => Arrow { from: route[turn], to: route[turn + 1] })
   draw_unmade_pass(edit canvas, route[last_turn], refused)
   for arrow in arrows { draw_arrow(edit canvas, arrow) }
-  for turn, spot in label_spots(arrows, 3.5) {
+  for turn, spot in label_spots(arrows, 4.8) {
     canvas.circle(spot, 1.9, :pass, :pale)
     canvas.label(spot, "{turn + 1}", Style { size: 2.6, tone: :red, face: :bold })
   }
