@@ -15,15 +15,6 @@ pub type Habit =
   | first_of(Cousin, Cousin, Side)  // whichever of the two comes first, going to that side
   | midway(Cousin, Cousin)          // whoever sits equally far from both
 
-// The other cousins that the habit mentions.
-pub fn Habit.named(self) -> List<Cousin> {
-  match self {
-    :count(_, _) | :to_chair(_) | :neighbor(_) | :opposite(_) => []
-    :to_cousin(a) | :beside(a, _) | :toward(a) => [a]
-    :first_of(a, b, _) | :midway(a, b) => [a, b]
-  }
-}
-
 // A habit that named its owner, or one cousin twice, might have no reading or several.
 pub fn Habit.suits(self, owner: Cousin) -> Bool {
   match self {

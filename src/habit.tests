@@ -43,7 +43,7 @@ test "midway may be the long way round" {
 }
 
 test "a habit doesn't suit someone whom it names, or name anyone twice" {
-  expect Habit.midway(1, 2).suits(0) and Habit.midway(1, 2).named() == [1, 2]
+  expect Habit.midway(1, 2).suits(0)
   expect not Habit.toward(3).suits(3)
   expect not Habit.midway(1, 1).suits(0)
 }
