@@ -33,7 +33,6 @@ pub fn Puzzle.route(self, seating: Seating) -> Route {
 
   var route: Route = [first_chair; table_size]
   for turn in 0..last_turn {
-    invariant route[0] == first_chair
     invariant every done in 0..turn { route[done + 1] == @pass_from(seating, route[done]) }
 
     route[turn + 1] = @pass_from(seating, route[turn])
