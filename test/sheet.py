@@ -1,0 +1,140 @@
+"""Reads a saved sheet by what's drawn where. Nothing in test/ shares code with the program."""
+import contextlib
+import math
+import os
+import re
+import subprocess
+import sys
+import xml.etree.ElementTree as ElementTree
+from collections import namedtuple
+
+SVG = "{http://www.w3.org/2000/svg}"
+RED = "#b0401a"
+CHAIRS = range(1, 10)
+GRADES = ("easy", "medium", "hard")
+
+# `at` is on the baseline, except that for centered lettering it's the middle of the capitals.
+Text = namedtuple("Text", "at words size bold")
+Circle = namedtuple("Circle", "center radius stroke")
+Head = namedtuple("Head", "tip base fill")
+Line = namedtuple("Line", "points stroke is_dashed")
+Arrow = namedtuple("Arrow", "tail tip line")
+
+
+def points(text):
+    return [(float(x), float(y)) for x, y in re.findall(r"(-?[\d.]+),(-?[\d.]+)", text)]
+
+
+def middle(spots):
+    return tuple(sum(axis) / len(spots) for axis in zip(*spots))
+
+
+def one(items):
+    found = list(items)
+    assert len(found) == 1, f"expected just one, and found {found}"
+    return found[0]
+
+
+def same(found, expected):
+    assert found == expected, f"found {found}, and expected {expected}"
+
+
+def read_text(element):
+    x, y, turn = map(float, re.findall(r"-?[\d.]+", element.get("transform")))
+    size = float(element.get("font-size"))
+    rise = 0.36 * size if element.get("text-anchor") == "middle" else 0
+    at = (x + rise * math.sin(math.radians(turn)), y - rise * math.cos(math.radians(turn)))
+    return Text(at, element.text, size, element.get("font-weight") == "bold")
+
+
+class Sheet:
+    def __init__(self, path):
+        root = ElementTree.parse(path).getroot()
+        self.texts = [read_text(element) for element in root.iter(SVG + "text")]
+        self.circles, self.heads, self.lines = [], [], []
+        for element in root.iter(SVG + "path"):
+            self.add_shape(element)
+
+        self.bowls = {int(text.words): text.at for text in self.texts if text.size == 3.8}
+        same(sorted(self.bowls), list(CHAIRS))
+        self.center = middle(self.bowls.values())
+
+    def add_shape(self, element):
+        outline, stroke = element.get("d"), element.get("stroke")
+        commands = re.sub(r"[^A-Za-z]", "", outline)
+        spots = points(re.sub(r"A\S+", "", outline))  # An arc's radii aren't a point.
+        if commands == "MAAZ":
+            self.circles.append(Circle(middle(spots[:2]), math.dist(*spots[:2]) / 2, stroke))
+        elif commands == "MLLZ" and stroke == "none":
+            self.heads.append(Head(spots[0], middle(spots[1:]), element.get("fill")))
+        elif commands in ("ML", "MLL", "MA", "MQ"):
+            self.lines.append(Line(spots, stroke, element.get("stroke-dasharray") != "none"))
+
+    def chair_near(self, point):
+        return min(CHAIRS, key=lambda chair: math.dist(point, self.bowls[chair]))
+
+    def seated(self):
+        return {self.chair_near(text.at): text.words for text in self.texts
+                if text.size == 3.4 and math.dist(text.at, self.center) < 55}
+
+    def arrow(self, line):
+        """The line has to end in a head that points onward. Only a red line has a red head."""
+        tail, *_, end = line.points
+        head = one(head for head in self.heads
+                   if (head.fill == RED) == (line.stroke == RED) and math.dist(end, head.tip) < 2.1
+                   and math.dist(tail, head.base) < math.dist(tail, head.tip))
+        return Arrow(tail, head.tip, line)
+
+    def ends(self, arrow):
+        return self.chair_near(arrow.tail), self.chair_near(arrow.tip)
+
+    def red_arrows(self):
+        return [self.arrow(line) for line in self.lines if line.stroke == RED]
+
+    def passes(self):
+        return {self.ends(arrow) for arrow in self.red_arrows()}
+
+    def left_of(self, chair):
+        """The next chair on the left hand of someone who faces the center. The y axis points down."""
+        x, y = self.bowls[chair]
+        ahead_x, ahead_y = self.center[0] - x, self.center[1] - y
+        on_left = [other for other, (ox, oy) in self.bowls.items()
+                   if (ox - x) * ahead_y - (oy - y) * ahead_x > 1]
+        return min(on_left, key=lambda other: math.dist((x, y), self.bowls[other]))
+
+    def going(self):
+        """going()[side][chair] lists the chairs toward that side, starting with the chair itself."""
+        going = {"left": {}, "right": {}}
+        for chair in CHAIRS:
+            way = [chair]
+            while len(way) < 9:
+                way.append(self.left_of(way[-1]))
+            going["left"][chair], going["right"][chair] = way, [chair] + way[:0:-1]
+        return going
+
+    def cousins(self):
+        """Each name in the schedule, with the age and the habit that are printed level with it."""
+        found = {}
+        for name in self.texts:
+            if name.size == 3.3:
+                _, age, *habit = [text.words for text in self.texts
+                                  if text.at[0] < 100 and abs(text.at[1] - name.at[1]) < 3]
+                found[name.words] = (int(age), " ".join(habit))
+        return found
+
+
+def drawings(seeds):
+    """Each grade of each seed. The script's arguments may give another range of seeds."""
+    chosen = range(*map(int, sys.argv[1:])) if sys.argv[1:] else seeds
+    return [(grade, seed) for seed in chosen for grade in GRADES]
+
+
+@contextlib.contextmanager
+def saved_sheets(grade, seed):
+    """Runs the program for a puzzle and its answer, and says which they were if a check fails."""
+    command = [os.environ["PROGRAM"], "--grade", grade, "--seed", str(seed)]
+    try:
+        yield map(Sheet, subprocess.check_output(command, text=True).splitlines())
+    except Exception:
+        print(f"in {grade} {seed}:", file=sys.stderr)
+        raise
