@@ -70,6 +70,17 @@ class Sheet:
         elif commands in ("ML", "MLL", "MA", "MQ"):
             self.lines.append(Line(spots, stroke, element.get("stroke-dasharray") != "none"))
 
+    def text(self, pattern):
+        return one(text for text in self.texts if re.fullmatch(pattern, text.words))
+
+    def texts_within(self, left, top, right, bottom):
+        """In the order in which they're read: down the page, and then across."""
+        inside = [text for text in self.texts if left <= text.at[0] < right and top < text.at[1] < bottom]
+        return sorted(inside, key=lambda text: text.at[::-1])
+
+    def words_within(self, *edges):
+        return " ".join(text.words for text in self.texts_within(*edges))
+
     def chair_near(self, point):
         return min(CHAIRS, key=lambda chair: math.dist(point, self.bowls[chair]))
 
@@ -87,6 +98,10 @@ class Sheet:
 
     def ends(self, arrow):
         return self.chair_near(arrow.tail), self.chair_near(arrow.tip)
+
+    def arrow_beside(self, text):
+        """The arrow that's labeled with this text, which begins near it."""
+        return self.arrow(min(self.lines, key=lambda line: math.dist(line.points[0], text.at)))
 
     def red_arrows(self):
         return [self.arrow(line) for line in self.lines if line.stroke == RED]
