@@ -11,6 +11,7 @@ from collections import namedtuple
 SVG = "{http://www.w3.org/2000/svg}"
 RED = "#b0401a"
 CHAIRS = range(1, 10)
+ATE = "ate"  # The last column of the passes grid.
 GRADES = ("easy", "medium", "hard")
 
 # `at` is on the baseline, except that for centered lettering it's the middle of the capitals.
@@ -19,6 +20,7 @@ Circle = namedtuple("Circle", "center radius stroke")
 Head = namedtuple("Head", "tip base fill")
 Line = namedtuple("Line", "points stroke is_dashed")
 Arrow = namedtuple("Arrow", "tail tip line")
+Grid = namedtuple("Grid", "cells rings crosses")  # Each is a set of (row, column).
 
 
 def points(text):
@@ -136,6 +138,31 @@ class Sheet:
                                   if text.at[0] < 100 and abs(text.at[1] - name.at[1]) < 3]
                 found[name.words] = (int(age), " ".join(habit))
         return found
+
+    def seats_grid(self):
+        names = {text.words: text.at[1] for text in self.texts if text.size == 3.3}
+        return self.grid(self.text("SAT IN CHAIR"), self.text("from").at[0], names)
+
+    def passes_grid(self):
+        x, top = self.text("from").at
+        chairs = {int(text.words): text.at[1] for text in self.texts_within(x - 1, top, x + 1, 245)}
+        return self.grid(self.text("FROM CHAIR TO CHAIR"), 210, chairs)
+
+    def grid(self, title, right, rows):
+        """A mark belongs to the heading that it's under, and the row that it's level with."""
+        left, top = title.at
+        columns = {ATE if text.words == ATE else int(text.words): text.at[0]
+                   for text in self.texts_within(left, top, right, top + 6)}
+
+        def cells(spots):
+            return [(one(row for row in rows if abs(rows[row] - y) < 2),
+                     one(column for column in columns if abs(columns[column] - x) < 1))
+                    for x, y in spots if left < x < right and top + 6 < y < 245]
+
+        rings = cells(circle.center for circle in self.circles if circle.stroke == RED)
+        strokes = cells(middle(line.points) for line in self.lines)
+        crosses = {cell for cell in strokes if strokes.count(cell) == 2}
+        return Grid({(row, column) for row in rows for column in columns}, set(rings), crosses)
 
 
 def drawings(seeds):
