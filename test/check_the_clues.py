@@ -1,8 +1,9 @@
 #!/usr/bin/env python3
 """Checks that the rest of a saved puzzle sheet says what its plan and its habits do, and no more."""
 import itertools
+import math
 
-from sheet import ATE, CHAIRS, drawings, same, saved_sheets
+from sheet import ATE, CHAIRS, distance_from, drawings, same, saved_sheets
 
 
 def check_grid(grid, rows, columns, known, impossible=frozenset()):
@@ -21,6 +22,20 @@ def check_grids(puzzle):
     check_grid(puzzle.passes_grid(), CHAIRS, [*CHAIRS[1:], ATE], puzzle.passes(), impossible)
 
 
+def check_measurements(puzzle):
+    """Each arrow has its count of seats and its length beside it, and nothing else is on the table."""
+    labels, scale = puzzle.texts_on_table(), 20
+    puzzle.text(f"1:{scale}, in millimeters")
+    for arrow in puzzle.red_arrows():
+        start, end = puzzle.ends(arrow)
+        seats, side = min((way[start].index(end), side) for side, way in puzzle.going().items())
+        length = scale * math.dist(puzzle.bowls[start], puzzle.bowls[end])
+        beside = [text.words for text in labels if distance_from(arrow, text.at) < 2.2]
+        assert f"{seats} {side.upper()}" in beside, f"{start} to {end} is labeled {beside}"
+        assert any(words.isdigit() and abs(int(words) - length) < 1 for words in beside)
+    same(len(labels), 2 * len(puzzle.red_arrows()))
+
+
 def check_route_spaces(puzzle):
     """Only the first space has anything written in it."""
     _, top = puzzle.text("ROUTE OF THE PLATE").at
@@ -35,4 +50,5 @@ def check_route_spaces(puzzle):
 for grade, seed in drawings(range(20)):
     with saved_sheets(grade, seed) as (puzzle, _):
         check_grids(puzzle)
+        check_measurements(puzzle)
         check_route_spaces(puzzle)

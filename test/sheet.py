@@ -31,6 +31,12 @@ def middle(spots):
     return tuple(sum(axis) / len(spots) for axis in zip(*spots))
 
 
+def distance_from(arrow, point):
+    tail, tip, spot = (complex(*each) for each in (arrow.tail, arrow.tip, point))
+    along = min(max(((spot - tail) / (tip - tail)).real, 0), 1)
+    return abs(tail + along * (tip - tail) - spot)
+
+
 def one(items):
     found = list(items)
     assert len(found) == 1, f"expected just one, and found {found}"
@@ -104,6 +110,12 @@ class Sheet:
     def arrow_beside(self, text):
         """The arrow that's labeled with this text, which begins near it."""
         return self.arrow(min(self.lines, key=lambda line: math.dist(line.points[0], text.at)))
+
+    def texts_on_table(self):
+        """All the lettering on the table, apart from the bowls' numbers."""
+        radius = math.dist(self.center, self.bowls[1]) + 3
+        return [text for text in self.texts
+                if math.dist(text.at, self.center) < radius and text.at not in self.bowls.values()]
 
     def red_arrows(self):
         return [self.arrow(line) for line in self.lines if line.stroke == RED]

@@ -6,10 +6,9 @@ which way each chair faces on the page. The rules that it solves by have to be t
 """
 import itertools
 import math
-import re
 
 from habits import read_habits
-from sheet import CHAIRS, drawings, one, same, saved_sheets
+from sheet import CHAIRS, RED, distance_from, drawings, one, same, saved_sheets
 
 # `solutions` follows these notes and no other rule, so change the two together.
 GENERAL_NOTES = [
@@ -65,14 +64,37 @@ def solutions(sheet):
             yield who, route, target
 
 
-def check_answer(answer, who, route, refused):
+def check_answer_plan(answer, who, route, refused):
+    passes, eater = list(zip(route, route[1:])), route[-1]
     same(answer.seated(), who)
-    same(answer.passes(), set(zip(route, route[1:])))
+    arrows = {answer.ends(arrow): arrow for arrow in answer.red_arrows()}
+    same(set(arrows), set(passes))
 
-    prose = " ".join(text.words for text in answer.texts)
-    eater = route[-1]
-    assert f"{who[eater]} ate it, in chair {eater}. Habit would have sent it to {who[refused]}," in prose
-    same(re.findall(r"\d(?:st|nd|rd|th) (\w+) chair (\d)", prose), [(who[c], str(c)) for c in route])
+    numbers = answer.texts_on_table()
+    same(sorted(int(text.words) for text in numbers), list(range(1, 9)))
+    for text in numbers:
+        assert distance_from(arrows[passes[int(text.words) - 1]], text.at) < 0.1, f"{text} is adrift"
+
+    dotted = one(line for line in answer.lines
+                 if line.is_dashed and math.dist(line.points[0], answer.center) < 40)
+    same(answer.ends(answer.arrow(dotted)), (eater, refused))
+
+    ring = one(circle for circle in answer.circles if circle.stroke == RED and circle.radius > 5)
+    same(answer.chair_near(ring.center), eater)
+    assert math.dist(answer.text("ATE IT").at, ring.center) < ring.radius, "someone else ate it"
+
+
+def check_answer_words(answer, who, route, refused):
+    eater, other = who[route[-1]], who[refused]
+    verdict = answer.words_within(110, 0, 210, 33)
+    assert verdict.startswith(f"{eater} ate it, in chair {route[-1]}. Habit would have sent it to {other},"
+                              f" as the dotted line shows, but {other} had already declined."), verdict
+
+    x, top = answer.text("ROUTE OF THE PLATE").at
+    _, bottom = answer.text("ONE WAY TO WORK IT OUT").at
+    turns = zip("1st 2nd 3rd 4th 5th 6th 7th 8th 9th".split(), route, ["declined"] * 8 + ["ate it"])
+    same(answer.words_within(x, top, 210, bottom),
+         " ".join(f"{turn} {who[chair]} chair {chair} {act}" for turn, chair, act in turns))
 
 
 for grade, seed in drawings([*range(8), NEEDS_NOTE_3, 2**64 - 1]):
@@ -80,4 +102,7 @@ for grade, seed in drawings([*range(8), NEEDS_NOTE_3, 2**64 - 1]):
         check_general_notes(puzzle)
         check_plan_agrees_with_notes(puzzle)
         check_plan_agrees_with_notes(answer)
-        check_answer(answer, *one(solutions(puzzle)))
+        who, route, refused = one(solutions(puzzle))
+        assert route[-1] not in puzzle.seated(), "the puzzle's plan names the eater"
+        check_answer_plan(answer, who, route, refused)
+        check_answer_words(answer, who, route, refused)
