@@ -17,6 +17,8 @@ test "a draft's own seating fits it, however it's revised" (
     expect puzzle.fits(draft.seating) and puzzle.route(draft.seating) == draft.route
     expect Set.of(puzzle.arrows).size == arrows and Set.of(puzzle.seated).size == names
     expect puzzle.seated.all(given => given.chair != draft.route[last_turn])
+    expect puzzle.arrows.map(arrow => arrow.from).is_sorted()  // Their order tells nothing.
+    expect puzzle.seated.map(given => given.chair).is_sorted()
     draft = draft.revised(family, edit rng)
   }
 }

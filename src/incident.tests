@@ -32,3 +32,9 @@ test "a seed repeats its puzzle, and another seed doesn't" {
   expect generate(3, :easy).verified.puzzle == puzzle
   expect generate(4, :easy).verified.puzzle != puzzle
 }
+
+test "a seed's puzzles don't share their answer or their family" {
+  incidents = Grade.all.map(grade => generate(3, grade))
+  expect Set.of(incidents.map(incident => incident.verified.answer)).size == 3
+  expect Set.of(incidents.map(incident => incident.family.people)).size == 3
+}

@@ -37,6 +37,29 @@ test "white paper changes the colors" with scenarios {
   })
 }
 
+fn without_colors(svg: Str) -> List<Text> {
+  svg.split('"').filter(part => not part.starts_with("#")).map(part => "{part}")
+}
+
+test "the paper changes nothing but the colors" with scenarios {
+  with_tool(() => {
+    expect run_command("-s 1 --paper white -o white").exit_code == 0
+    expect run_command("-s 1 --paper blue -o blue").exit_code == 0
+    for name in ["dumpling-easy-1.svg", "dumpling-easy-1-answer.svg"] {
+      expect without_colors(saved("white/{name}")) == without_colors(saved("blue/{name}"))
+    }
+  })
+}
+
+test "sheets of the same name are replaced" with scenarios {
+  with_tool(() => {
+    names = ["dumpling-easy-1.svg", "dumpling-easy-1-answer.svg"]
+    for name in names { write_file(name, "old") }
+    expect run_command("-s 1").exit_code == 0
+    for name in names { expect saved(name).starts_with("<svg") }
+  })
+}
+
 test "a wrong option exits with 2" with scenarios {
   arguments = each("--grade fiendish", "--seed -1", "--seed 18446744073709551616", "extra")
   with_tool(() => {

@@ -17,8 +17,8 @@ test "no note on a puzzle has a cousin's name, a figure or a direction" (seed: u
   for note in puzzle_notes {
     expect not note.bytes.any(byte => byte.is_digit())
     for person in family.people { expect not note.contains(person.name) }
-    for word in ["left", "right", "clockwise", "neighbor", "beside"] {
-      expect not note.words().has(word)
+    for word in ["left", "right", "clockwise", "neighbor", "beside", "opposite", "elder", "young"] {
+      expect not note.lower_ascii().contains(word)
     }
   }
 }

@@ -2,8 +2,12 @@
 """Checks that the rest of a saved puzzle sheet says what its plan and its habits do, and no more."""
 import itertools
 import math
+import re
 
 from sheet import ATE, CHAIRS, distance_from, drawings, same, saved_sheets
+
+# The arrows and the names that README.md says are given.
+GIVEN = {"easy": (4, 2), "medium": (4, 1), "hard": (3, 1)}
 
 
 def check_grid(grid, rows, columns, known, impossible=frozenset()):
@@ -47,8 +51,40 @@ def check_route_spaces(puzzle):
     assert all(text.at[0] < spaces[1].at[0] for text in written)
 
 
+def check_family(puzzle):
+    cousins = puzzle.cousins()
+    same("".join(name[0] for name in cousins), "ABCDEFGHJ")
+    ages = [age for age, _ in cousins.values()]
+    same(ages, sorted(set(ages), reverse=True))
+
+    habits = {re.sub(r" (his|her|him|sister|brother)\b", "", words) for _, words in cousins.values()}
+    same(len(habits), 9)
+    for kind in (r"seats? to h\w+ (left|right)", "two neighbors", r"beside h\w+ (sister|brother)"):
+        assert any(re.search(kind, words) for _, words in cousins.values()), f"no habit has {kind}"
+
+
+def check_nothing_is_given_away(puzzle, grade):
+    """Outside the schedule, the only names anywhere on the sheet are the given ones."""
+    given = puzzle.seated()
+    same((len(puzzle.passes()), len(given)), GIVEN[grade])
+    schedule = puzzle.texts_within(0, puzzle.text("SCHEDULE OF COUSINS").at[1], 100, 245)
+    words = [word for text in puzzle.texts if text not in schedule for word in re.findall(r"\w+", text.words)]
+    names = puzzle.cousins()
+    same(sorted(word for word in words if word in names),
+         sorted([*given.values(), *([given[1]] if 1 in given else [])]))
+
+
+def check_title_block(sheet, kind, grade, seed):
+    same([text.words for text in sheet.texts_within(0, 273, 170, 297) if text.bold],
+         [kind, grade.upper(), str(seed)])
+
+
 for grade, seed in drawings(range(20)):
-    with saved_sheets(grade, seed) as (puzzle, _):
+    with saved_sheets(grade, seed) as (puzzle, answer):
         check_grids(puzzle)
         check_measurements(puzzle)
         check_route_spaces(puzzle)
+        check_family(puzzle)
+        check_nothing_is_given_away(puzzle, grade)
+        check_title_block(puzzle, "PUZZLE", grade, seed)
+        check_title_block(answer, "ANSWER", grade, seed)
