@@ -15,7 +15,8 @@ def read_habits(sheet):
 def read_habit(words, ages, going):
     """Returns a function of the chair and the seating, which lists each chair that fits the words.
 
-    The seating comes both ways round: who[chair] is a name, and where[name] is a chair.
+    The seating comes both ways round: who[chair] is a name, and where[name] is a chair. The function
+    only looks up the people whom the words are about.
     """
     def apart(a, b):
         return min(going[side][a].index(b) for side in going)
@@ -48,7 +49,7 @@ def read_habit(words, ages, going):
         return by_age(m[1], 4)
     if m := says(r"Looks (\w+) from h\w+ own chair, and passes to whichever of (\w+) and (\w+) comes first\."):
         way = going[{"clockwise": "left", "counterclockwise": "right"}[m[1]]]
-        return lambda at, who, where: [c for c in way[at] if who[c] in (m[2], m[3])][:1]
+        return lambda at, who, where: [min(where[m[2]], where[m[3]], key=way[at].index)]
     if m := says(r"Passes to whoever sits as many seats from (\w+) as from (\w+)\."):
         return lambda at, who, where: [c for c in CHAIRS if apart(c, where[m[1]]) == apart(c, where[m[2]])]
     raise ValueError(f"can't read the habit: {words}")
