@@ -1,5 +1,5 @@
 // A nine by nine pencil grid, in which each row and each column ends up with exactly one ring.
-import ./seating { table_size }
+import ./seating { Seating, chair_of, table_size }
 
 // The position of a row or a column.
 pub type Line = Int where 0 <= it < table_size
@@ -11,9 +11,28 @@ Grid is Equal
 
 const whole_row: u16 = (1 << table_size) - 1
 
+// One way to finish a grid: the row of each column's ring.
+pub type Rings = Seating
+
+// Whether the grid can still be finished this way.
+pub spec fn Grid.admits(self, rings: Rings) -> Bool {
+  every column in 0..table_size { @is_open(rings[column], column) }
+}
+
+// Whether the cells that are open are just those that pass the test.
+spec fn Grid.is_open_where(self, test: fn(Line, Line) -> Bool) -> Bool {
+  every row in 0..table_size {
+    every column in 0..table_size { @is_open(row, column) == test(row, column) }
+  }
+}
+
 fn bit(column: Line) -> u16 { u16(1) << column }
 
-pub fn Grid.blank() -> Grid { Grid { rows: [whole_row; table_size] } }
+pub fn Grid.blank() -> Grid {
+  claim result.is_open_where((_, _) => true)
+
+  Grid { rows: [whole_row; table_size] }
+}
 
 pub fn Grid.all_struck() -> Grid { Grid { rows: [0; table_size] } }
 
@@ -21,9 +40,17 @@ pub fn Grid.is_open(self, row: Line, column: Line) -> Bool { (@rows[row] & bit(c
 
 pub fn Grid.open_count(self) -> Int { @rows.sum(row => row.count_ones()) }
 
-pub fn Grid.open_columns(self, row: Line) -> List<Line> { lines_where(at => @is_open(row, at)) }
+pub fn Grid.open_columns(self, row: Line) -> List<Line> {
+  claim every column in 0..table_size { result.has(column) == @is_open(row, column) }
 
-pub fn Grid.open_rows(self, column: Line) -> List<Line> { lines_where(at => @is_open(at, column)) }
+  lines_where(at => @is_open(row, at))
+}
+
+pub fn Grid.open_rows(self, column: Line) -> List<Line> {
+  claim every row in 0..table_size { result.has(row) == @is_open(row, column) }
+
+  lines_where(at => @is_open(at, column))
+}
 
 pub fn lines_where(test: fn(Line) -> Bool) -> List<Line> {
   var lines = List<Line>()
@@ -36,18 +63,35 @@ pub fn lines_where(test: fn(Line) -> Bool) -> List<Line> {
 
 // The row's one open cell, if it has only one.
 pub fn Grid.only_column(self, row: Line) -> Line? {
+  claim if result is some(only) {
+    every column in 0..table_size { @is_open(row, column) == (column == only) }
+  }
+
   if @rows[row].count_ones() == 1 { @rows[row].trailing_zeros() } else { none }
 }
 
 pub fn Grid.only_row(self, column: Line) -> Line? {
+  claim if result is some(only) {
+    every row in 0..table_size { @is_open(row, column) == (row == only) }
+  }
+
   if @rows.count(row => (row & bit(column)) != 0) != 1 { return none }
   try @rows.find_where(row => (row & bit(column)) != 0)
 }
 
-pub fn Grid.strike(edit self, row: Line, column: Line) { @rows[row] &= ~bit(column) }
+pub fn Grid.strike(edit self, row: Line, column: Line) {
+  claim @is_open_where((r, c) => (old self).is_open(r, c) and (r != row or c != column))
+
+  @rows[row] &= ~bit(column)
+}
 
 // Strikes out the rest of the cell's row and column.
 pub fn Grid.ring(edit self, row: Line, column: Line) {
+  claim @is_open_where((r, c) => (old self).is_open(r, c) and (r == row) == (c == column))
+  claim every rings: Rings {
+    if (old self).admits(rings) and rings[column] == row { @admits(rings) }
+  }
+
   for other in 0..table_size {
     @rows[other] &= if other == row { bit(column) } else { ~bit(column) }
   }
@@ -55,9 +99,22 @@ pub fn Grid.ring(edit self, row: Line, column: Line) {
 
 // Rings each cell that's the last one open in its row or its column, until there are no more.
 pub fn Grid.settle(edit self) {
+  claim every rings: Rings {
+    if (old self).admits(rings) { @admits(rings) }
+  }
+
   loop {
+    invariant every rings: Rings {
+      if (old self).admits(rings) { @admits(rings) }
+    }
+
     before = @rows
     for line in 0..table_size {
+      invariant every rings: Rings {
+        if (old self).admits(rings) { @admits(rings) }
+      }
+
+      prove every rings: Rings { rings[chair_of(rings, line)] == line }
       if @only_column(line) is some(column) { @ring(line, column) }
       if @only_row(line) is some(row) { @ring(row, line) }
     }
@@ -68,10 +125,14 @@ pub fn Grid.settle(edit self) {
 
 // Opens every cell that's open in the other grid.
 pub fn Grid.include(edit self, other: Grid) {
+  claim @is_open_where((r, c) => (old self).is_open(r, c) or other.is_open(r, c))
+
   for row in 0..table_size { @rows[row] |= other.rows[row] }
 }
 
 // Strikes out every cell that's struck out in the other grid.
 pub fn Grid.restrict(edit self, other: Grid) {
+  claim @is_open_where((r, c) => (old self).is_open(r, c) and other.is_open(r, c))
+
   for row in 0..table_size { @rows[row] &= other.rows[row] }
 }
