@@ -2,6 +2,7 @@
 import ./grid { Grid }
 import ./puzzle { Puzzle, first_chair }
 import ./seating { Chair, Cousin, table_size }
+import ./story { Story }
 
 // Nobody passes to the first chair, so its column of the passes grid stands for eating the
 // dumpling. The route then becomes one loop through all nine chairs.
@@ -12,8 +13,17 @@ pub data Marks {
   passes: Grid,  // a row for each chair that the plate leaves, and a column for where it goes
 }
 
+// Whether nothing that's true in the story has been struck out.
+pub spec fn Marks.admit(self, story: Story) -> Bool {
+  @seats.admits(story.seating) and @passes.admits(story.senders)
+}
+
 // The marks that the sheet is printed with.
 pub fn Marks.given(puzzle: Puzzle) -> Marks {
+  claim every story: Story {
+    if story.fits(puzzle) { result.admit(story) }
+  }
+
   var marks = Marks { seats: Grid.blank(), passes: Grid.blank() }
   for chair in 0..table_size { marks.passes.strike(chair, chair) }
   for arrow in puzzle.arrows { marks.passes.ring(arrow.from, arrow.to) }
@@ -22,6 +32,10 @@ pub fn Marks.given(puzzle: Puzzle) -> Marks {
 }
 
 pub fn Marks.settled(self) -> Marks {
+  claim every story: Story {
+    if @admit(story) { result.admit(story) }
+  }
+
   var marks = self
   marks.seats.settle()
   marks.passes.settle()
