@@ -52,7 +52,7 @@ pub fn Age.prefers(self, cousin: Cousin, other: Cousin) -> Bool {
   }
 }
 
-fn chair_by_age(seating: Seating, from: Chair, seats: Distance, age: Age) -> Chair {
+pub fn chair_by_age(seating: Seating, from: Chair, seats: Distance, age: Age) -> Chair {
   left = chair_along(from, :left, seats)
   right = chair_along(from, :right, seats)
   if age.prefers(seating[left], seating[right]) { left } else { right }

@@ -1,9 +1,9 @@
 // Reads a habit against the pencil marks, when only part of the seating is known.
 import ./grid { Grid }
-import ./habit { Age, Habit, nearer_chair }
+import ./habit { Age, Habit, chair_by_age, nearer_chair }
 import ./marks { Marks, eaten }
-import ./seating { Chair, Cousin, Distance, table_size }
-import ./seating { chair_along, chair_midway, shorter_side }
+import ./seating { Chair, Cousin, Distance, Seating, table_size }
+import ./seating { chair_along, chair_midway, chair_of, shorter_side }
 
 // What could still be true if a certain cousin sat in a certain chair.
 pub data Prospects {
@@ -15,15 +15,160 @@ pub fn Prospects.is_possible(self) -> Bool { @passes.has(true) }
 
 // This looks at the one habit and the people it depends on, and follows nothing further.
 pub fn prospects(habit: Habit, cousin: Cousin, chair: Chair, marks: Marks) -> Prospects {
-  var found = Prospects { passes: [false; table_size], seats: Grid.all_struck() }
-  may_eat = marks.passes.is_open(chair, eaten)
-  for_each_way(habit, chair, with_ring(marks.seats, cousin, chair), (to, seats) => {
-    if to == chair { return }
-    may_pass = to != eaten and marks.passes.is_open(chair, to)
-    if may_pass { found.passes[to] = true }
-    if may_eat { found.passes[eaten] = true }
-    if may_pass or may_eat { found.seats.include(seats) }
-  })
+  // No seating that's still open, and has the cousin in this chair, is overlooked.
+  claim every seating: Seating {
+    if marks.seats.admits(seating) and seating[chair] == cousin {
+      result.cover(seating, habit.target(seating, chair), chair, marks.passes)
+    }
+  }
+
+  case = Case { chair, seats: with_ring(marks.seats, cousin, chair), passes: marks.passes }
+  match habit {
+    :count(distance, side) => case.pointing_at(chair_along(chair, side, distance))
+    :to_chair(to) => case.pointing_at(to)
+    :to_cousin(a) => case.placing(a, at => at)
+    :beside(a, side) => case.placing(a, at => chair_along(at, side, 1))
+    :toward(a) => case.placing(a, at => chair_along(chair, shorter_side(chair, at), 1))
+    :neighbor(age) => case.filling_by_age(1, age)
+    :opposite(age) => case.filling_by_age(4, age)
+    :first_of(a, b, side) =>
+      case.placing_both(a, b, (a_at, b_at) => nearer_chair(chair, side, a_at, b_at))
+    :midway(a, b) => case.placing_both(a, b, (a_at, b_at) => chair_midway(a_at, b_at))
+  }
+}
+
+// Whether these allow for a seating in which the habit in `from` points at `to`. That's owed for
+// the pass and for eating, as far as each is still open.
+pub spec fn Prospects.cover(self, seating: Seating, to: Chair, from: Chair, open: Grid) -> Bool {
+  if to != from {
+    (if open.is_open(from, to) { @passes[to] and @seats.admits(seating) })
+      and if open.is_open(from, eaten) { @passes[eaten] and @seats.admits(seating) }
+  }
+}
+
+fn Prospects.impossible() -> Prospects {
+  Prospects { passes: [false; table_size], seats: Grid.all_struck() }
+}
+
+// Adds one way to seat the people that the habit depends on, who are ringed in `seats`.
+fn Prospects.add(edit self, case: Case, to: Chair, seats: Grid) {
+  claim every seating: Seating {
+    if seats.admits(seating) { case.is_covered(self, seating, to) }
+  }
+
+  claim every seating: Seating {
+    every other: Chair {
+      if case.is_covered(old self, seating, other) { case.is_covered(self, seating, other) }
+    }
+  }
+
+  if to == case.chair { return }
+  may_eat = case.passes.is_open(case.chair, eaten)
+  may_pass = to != eaten and case.passes.is_open(case.chair, to)
+  if may_pass { @passes[to] = true }
+  if may_eat { @passes[eaten] = true }
+  if may_pass or may_eat { @seats.include(seats) }
+}
+
+// The marks, with the cousin ringed in the chair. Each method tries every way to seat the people
+// that one kind of habit depends on.
+data Case { chair: Chair, seats: Grid, passes: Grid }
+
+spec fn Case.is_covered(self, found: Prospects, seating: Seating, to: Chair) -> Bool {
+  found.cover(seating, to, @chair, @passes)
+}
+
+fn Case.pointing_at(self, to: Chair) -> Prospects {
+  var found = Prospects.impossible()
+  found.add(self, to, @seats)
+  found
+}
+
+fn Case.placing(self, a: Cousin, target: fn(Chair) -> Chair) -> Prospects {
+  claim every seating: Seating {
+    if @seats.admits(seating) { @is_covered(result, seating, target(chair_of(seating, a))) }
+  }
+
+  var found = Prospects.impossible()
+  for at in 0..table_size {
+    invariant every seating: Seating {
+      if @seats.admits(seating) and chair_of(seating, a) < at {
+        @is_covered(found, seating, target(chair_of(seating, a)))
+      }
+    }
+
+    if @seats.is_open(a, at) { found.add(self, target(at), with_ring(@seats, a, at)) }
+  }
+
+  found
+}
+
+fn Case.placing_both(self, a: Cousin, b: Cousin, target: fn(Chair, Chair) -> Chair) -> Prospects {
+  claim every seating: Seating {
+    if @seats.admits(seating) {
+      @is_covered(result, seating, target(chair_of(seating, a), chair_of(seating, b)))
+    }
+  }
+
+  var found = Prospects.impossible()
+  for a_at in 0..table_size {
+    invariant every seating: Seating {
+      if @seats.admits(seating) and chair_of(seating, a) < a_at {
+        @is_covered(found, seating, target(chair_of(seating, a), chair_of(seating, b)))
+      }
+    }
+
+    if not @seats.is_open(a, a_at) { continue }
+    seats = with_ring(@seats, a, a_at)
+    for b_at in 0..table_size {
+      invariant every seating: Seating {
+        if @seats.admits(seating)
+            and (chair_of(seating, a) < a_at
+              or (chair_of(seating, a) == a_at and chair_of(seating, b) < b_at)) {
+          @is_covered(found, seating, target(chair_of(seating, a), chair_of(seating, b)))
+        }
+      }
+
+      if seats.is_open(b, b_at) {
+        found.add(self, target(a_at, b_at), with_ring(seats, b, b_at))
+      }
+    }
+  }
+
+  found
+}
+
+fn Case.filling_by_age(self, distance: Distance, age: Age) -> Prospects {
+  claim every seating: Seating {
+    if @seats.admits(seating) {
+      @is_covered(result, seating, chair_by_age(seating, @chair, distance, age))
+    }
+  }
+
+  left = chair_along(@chair, :left, distance)
+  right = chair_along(@chair, :right, distance)
+  var found = Prospects.impossible()
+  for a in 0..table_size {
+    invariant every seating: Seating {
+      if @seats.admits(seating) and seating[left] < a {
+        @is_covered(found, seating, chair_by_age(seating, @chair, distance, age))
+      }
+    }
+
+    if not @seats.is_open(a, left) { continue }
+    seats = with_ring(@seats, a, left)
+    for b in 0..table_size {
+      invariant every seating: Seating {
+        if @seats.admits(seating)
+            and (seating[left] < a or (seating[left] == a and seating[right] < b)) {
+          @is_covered(found, seating, chair_by_age(seating, @chair, distance, age))
+        }
+      }
+
+      if not seats.is_open(b, right) { continue }
+      found.add(self, if age.prefers(a, b) { left } else { right }, with_ring(seats, b, right))
+    }
+  }
 
   found
 }
@@ -32,59 +177,4 @@ fn with_ring(seats: Grid, cousin: Cousin, chair: Chair) -> Grid {
   var ringed = seats
   ringed.ring(cousin, chair)
   ringed
-}
-
-// Visits each way to seat the people that the habit depends on, with the chair that it then points
-// at and the grid with those people ringed.
-fn for_each_way(habit: Habit, from: Chair, seats: Grid, visit: fn(Chair, Grid)) {
-  match habit {
-    :count(distance, side) => visit(chair_along(from, side, distance), seats)
-    :to_chair(chair) => visit(chair, seats)
-    :to_cousin(a) => for_each_chair(a, seats, visit)
-    :beside(a, side) =>
-      for_each_chair(a, seats, (at, placed) => { visit(chair_along(at, side, 1), placed) })
-    :toward(a) => for_each_chair(a, seats, (at, placed) => {
-      visit(chair_along(from, shorter_side(from, at), 1), placed)
-    })
-    :neighbor(age) => for_each_pair_by_age(from, 1, age, seats, visit)
-    :opposite(age) => for_each_pair_by_age(from, 4, age, seats, visit)
-    :first_of(a, b, side) => for_each_chair(a, seats, (a_at, a_placed) => {
-      for_each_chair(
-        b,
-        a_placed,
-        (b_at, placed) => visit(nearer_chair(from, side, a_at, b_at), placed),
-      )
-    })
-    :midway(a, b) => for_each_chair(a, seats, (a_at, a_placed) => {
-      for_each_chair(b, a_placed, (b_at, placed) => visit(chair_midway(a_at, b_at), placed))
-    })
-  }
-}
-
-fn for_each_chair(cousin: Cousin, seats: Grid, visit: fn(Chair, Grid)) {
-  for chair in 0..table_size {
-    if seats.is_open(cousin, chair) { visit(chair, with_ring(seats, cousin, chair)) }
-  }
-}
-
-fn for_each_sitter(chair: Chair, seats: Grid, visit: fn(Cousin, Grid)) {
-  for cousin in 0..table_size {
-    if seats.is_open(cousin, chair) { visit(cousin, with_ring(seats, cousin, chair)) }
-  }
-}
-
-fn for_each_pair_by_age(
-  from: Chair,
-  distance: Distance,
-  age: Age,
-  seats: Grid,
-  visit: fn(Chair, Grid),
-) {
-  left = chair_along(from, :left, distance)
-  right = chair_along(from, :right, distance)
-  for_each_sitter(left, seats, (on_left, left_placed) => {
-    for_each_sitter(right, left_placed, (on_right, placed) => {
-      visit(if age.prefers(on_left, on_right) { left } else { right }, placed)
-    })
-  })
 }
