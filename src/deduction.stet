@@ -2,9 +2,10 @@
 // an answer to see what happens: each looks at the marks once, and strikes cells out.
 import ./grid { Grid, Line }
 import ./marks { Marks }
-import ./prospects { prospects }
+import ./prospects { Prospects, prospects }
 import ./puzzle { Habits, Puzzle }
-import ./seating { Chair, Cousin, table_size }
+import ./seating { Chair, Cousin, Seating, chair_of, table_size }
+import ./story { Story, story_of }
 
 pub type Grade = easy | medium | hard
 
@@ -45,6 +46,8 @@ pub fn deductions_up_to(grade: Grade) -> List<Deduction> {
 
 // Returns the marks with more struck out, not yet settled, or none if this tells nothing new.
 pub fn Deduction.apply(self, habits: Habits, marks: Marks) -> Marks? {
+  claim if result is some(next) { keeps_the_truth(habits, marks, next) }
+
   var next = marks
   match self {
     :no_loop(chair) => {
@@ -66,14 +69,8 @@ pub fn Deduction.apply(self, habits: Habits, marks: Marks) -> Marks? {
       if marks.sitter(chair) is none { return none }
       next.seats.restrict(seats_whoever_sits(habits, chair, marks))
     }
-    :two_cousins(a, b) => {
-      chairs = try shared_pair(marks.seats.open_columns(a), marks.seats.open_columns(b))
-      reserve(edit next.seats, [a, b], chairs)
-    }
-    :two_chairs(a, b) => {
-      cousins = try shared_pair(marks.seats.open_rows(a), marks.seats.open_rows(b))
-      reserve(edit next.seats, cousins, [a, b])
-    }
+    :two_cousins(a, b) => next.seats = try reserve_for_cousins(marks.seats, a, b)
+    :two_chairs(a, b) => next.seats = try reserve_for_chairs(marks.seats, a, b)
     :whoever_sits(chair) => {
       if marks.seats.open_rows(chair).size > max_cases { return none }
       next.seats.restrict(seats_whoever_sits(habits, chair, marks))
@@ -87,10 +84,27 @@ pub fn Deduction.apply(self, habits: Habits, marks: Marks) -> Marks? {
   if next == marks { none } else { next }
 }
 
+// Whatever could have happened before these strikes still could after them.
+spec fn keeps_the_truth(habits: Habits, before: Marks, after: Marks) -> Bool {
+  every story: Story {
+    if story.follows(habits) and before.admit(story) { after.admit(story) }
+  }
+}
+
 // The chairs joined by known arrows that lead to this one, in the order of the plate.
 pub fn run_ending_at(marks: Marks, last: Chair) -> List<Chair> {
+  claim result.size > 0
+  claim every story: Story {
+    if story.is_one_loop() and marks.admit(story) { story.spans(result[0], last, result.size) }
+  }
+
   var run: List<Chair> = [last]
   while marks.passes.only_row(run[0]) is some(earlier) and not run.has(earlier) {
+    invariant run.size > 0
+    invariant every story: Story {
+      if story.is_one_loop() and marks.admit(story) { story.spans(run[0], last, run.size) }
+    }
+
     run.insert(0, earlier)
   }
 
@@ -99,34 +113,118 @@ pub fn run_ending_at(marks: Marks, last: Chair) -> List<Chair> {
 
 // Strikes out each of a chair's sitters and passes that has nothing left to go with.
 fn match_up(habits: Habits, chair: Chair, edit marks: Marks) {
+  claim keeps_the_truth(habits, old marks, marks)
+
   var is_made = [false; table_size]
-  for cousin in marks.seats.open_rows(chair) {
-    found = prospects(habits[cousin], cousin, chair, marks)
+  sitters = marks.seats.open_rows(chair)
+  for index, cousin in sitters {
+    invariant keeps_the_truth(habits, old marks, marks)
+    invariant every story: Story {
+      if story.follows(habits)
+          and (old marks).admit(story)
+          and sitters[..index].has(story.seating[chair]) {
+        is_made[story.exit(chair)]
+      }
+    }
+
+    found = prospects_of(habits, cousin, chair, marks)
     if not found.is_possible() { marks.seats.strike(cousin, chair) }
     for to in 0..table_size { is_made[to] = is_made[to] or found.passes[to] }
   }
 
   for to in 0..table_size {
+    invariant keeps_the_truth(habits, old marks, marks)
+
     if not is_made[to] { marks.passes.strike(chair, to) }
   }
 }
 
 fn seats_whoever_sits(habits: Habits, chair: Chair, marks: Marks) -> Grid {
+  claim every story: Story {
+    if story.follows(habits) and marks.admit(story) { result.admits(story.seating) }
+  }
+
   var possible = Grid.all_struck()
-  for cousin in marks.seats.open_rows(chair) {
-    possible.include(prospects(habits[cousin], cousin, chair, marks).seats)
+  sitters = marks.seats.open_rows(chair)
+  for index, cousin in sitters {
+    invariant every story: Story {
+      if story.follows(habits)
+          and marks.admit(story)
+          and sitters[..index].has(story.seating[chair]) {
+        possible.admits(story.seating)
+      }
+    }
+
+    possible.include(prospects_of(habits, cousin, chair, marks).seats)
   }
 
   possible
 }
 
 fn seats_wherever_sits(habits: Habits, cousin: Cousin, marks: Marks) -> Grid {
+  claim every story: Story {
+    if story.follows(habits) and marks.admit(story) { result.admits(story.seating) }
+  }
+
   var possible = Grid.all_struck()
-  for chair in marks.seats.open_columns(cousin) {
-    possible.include(prospects(habits[cousin], cousin, chair, marks).seats)
+  chairs = marks.seats.open_columns(cousin)
+  for index, chair in chairs {
+    invariant every story: Story {
+      if story.follows(habits)
+          and marks.admit(story)
+          and chairs[..index].has(chair_of(story.seating, cousin)) {
+        possible.admits(story.seating)
+      }
+    }
+
+    possible.include(prospects_of(habits, cousin, chair, marks).seats)
   }
 
   possible
+}
+
+fn prospects_of(habits: Habits, cousin: Cousin, chair: Chair, marks: Marks) -> Prospects {
+  claim every story: Story {
+    if story.follows(habits) and marks.admit(story) and story.seating[chair] == cousin {
+      result.passes[story.exit(chair)] and result.seats.admits(story.seating)
+    }
+  }
+
+  prospects(habits[cousin], cousin, chair, marks)
+}
+
+fn reserve_for_cousins(seats: Grid, a: Cousin, b: Cousin) -> Grid? {
+  claim if result is some(left) {
+    every seating: Seating {
+      if seats.admits(seating) { left.admits(seating) }
+    }
+  }
+
+  if a == b { return none }
+  chairs = try shared_pair(seats.open_columns(a), seats.open_columns(b))
+  prove every seating: Seating {
+    if seats.admits(seating) {
+      chairs.has(chair_of(seating, a)) and chairs.has(chair_of(seating, b))
+    }
+  }
+
+  reserved(seats, [a, b], chairs)
+}
+
+fn reserve_for_chairs(seats: Grid, a: Chair, b: Chair) -> Grid? {
+  claim if result is some(left) {
+    every seating: Seating {
+      if seats.admits(seating) { left.admits(seating) }
+    }
+  }
+
+  if a == b { return none }
+  cousins = try shared_pair(seats.open_rows(a), seats.open_rows(b))
+  prove every seating: Seating {
+    if seats.admits(seating) { cousins.has(seating[a]) and cousins.has(seating[b]) }
+  }
+
+  reserved(seats, cousins, [a, b])
 }
 
 fn shared_pair(a: [Line], b: [Line]) -> List<Line>? {
@@ -134,20 +232,42 @@ fn shared_pair(a: [Line], b: [Line]) -> List<Line>? {
 }
 
 // These cousins fill these chairs between them.
-fn reserve(edit seats: Grid, cousins: [Line], chairs: [Line]) {
-  for cousin in 0..table_size {
-    for chair in 0..table_size {
-      if cousins.has(cousin) != chairs.has(chair) { seats.strike(cousin, chair) }
+fn reserved(seats: Grid, cousins: [Line], chairs: [Line]) -> Grid {
+  claim every seating: Seating {
+    if seats.admits(seating)
+        and every chair in 0..table_size { cousins.has(seating[chair]) == chairs.has(chair) } {
+      result.admits(seating)
     }
   }
+
+  var left = seats
+  for cousin in 0..table_size {
+    for chair in 0..table_size {
+      if cousins.has(cousin) != chairs.has(chair) { left.strike(cousin, chair) }
+    }
+  }
+
+  left
 }
 
 // The marks once these deductions have nothing more to tell. Their order doesn't change that.
 pub fn deduce(puzzle: Puzzle, deductions: [Deduction]) -> Marks {
+  claim every story: Story {
+    if story.fits(puzzle) { result.admit(story) }
+  }
+
   var marks = Marks.given(puzzle).settled()
   loop {
+    invariant every story: Story {
+      if story.fits(puzzle) { marks.admit(story) }
+    }
+
     before = marks
     for deduction in deductions {
+      invariant every story: Story {
+        if story.fits(puzzle) { marks.admit(story) }
+      }
+
       if deduction.apply(puzzle.habits, marks) is some(next) { marks = next.settled() }
     }
 

@@ -51,6 +51,8 @@ test "two cousins with two chairs between them keep the others out, and the othe
 
   expect after(:two_cousins(3, 4), by_cousin).seats.open_rows(0) == [3, 4]
   expect after(:two_chairs(3, 4), by_chair).seats.open_columns(0) == [3, 4]
+  expect Deduction.two_cousins(3, 3).apply(dinner_habits, by_cousin) is none
+  expect Deduction.two_chairs(3, 3).apply(dinner_habits, by_chair) is none
 }
 
 test "either of two sitters would put the same cousin at the arrow's end or beside it" {

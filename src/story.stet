@@ -12,11 +12,20 @@ pub data Story {
   turns: Rings,    // the turn at which each chair had the plate
 }
 
-// The plate goes round one loop of all nine chairs, by these habits.
+// Where the plate went from this chair, or `eaten`.
+pub spec fn Story.exit(self, from: Chair) -> Chair { chair_of(@senders, from) }
+
+pub spec fn Story.is_one_loop(self) -> Bool {
+  every to in 0..table_size { @turns[to] == (@turns[@senders[to]] + 1) % table_size }
+}
+
+// Whether the loop has this many chairs from `first` to `last`, counting both.
+pub spec fn Story.spans(self, first: Chair, last: Chair, size: Int) -> Bool {
+  (@turns[first] + size - 1) % table_size == @turns[last]
+}
+
 pub spec fn Story.follows(self, habits: Habits) -> Bool {
-  every to in 0..table_size {
-    @turns[to] == (@turns[@senders[to]] + 1) % table_size and @is_by_habit(habits, @senders[to], to)
-  }
+  @is_one_loop() and every to in 0..table_size { @is_by_habit(habits, @senders[to], to) }
 }
 
 pub spec fn Story.is_by_habit(self, habits: Habits, from: Chair, to: Chair) -> Bool {
