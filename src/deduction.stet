@@ -252,21 +252,15 @@ fn reserved(seats: Grid, cousins: [Line], chairs: [Line]) -> Grid {
 
 // The marks once these deductions have nothing more to tell. Their order doesn't change that.
 pub fn deduce(puzzle: Puzzle, deductions: [Deduction]) -> Marks {
-  claim every story: Story {
-    if story.fits(puzzle) { result.admit(story) }
-  }
+  claim result.are_sound(puzzle)
 
   var marks = Marks.given(puzzle).settled()
   loop {
-    invariant every story: Story {
-      if story.fits(puzzle) { marks.admit(story) }
-    }
+    invariant marks.are_sound(puzzle)
 
     before = marks
     for deduction in deductions {
-      invariant every story: Story {
-        if story.fits(puzzle) { marks.admit(story) }
-      }
+      invariant marks.are_sound(puzzle)
 
       if deduction.apply(puzzle.habits, marks) is some(next) { marks = next.settled() }
     }
@@ -277,5 +271,13 @@ pub fn deduce(puzzle: Puzzle, deductions: [Deduction]) -> Marks {
 
 // The grade of the hardest deduction that's needed, or none if the puzzle takes a guess.
 pub fn grade_of(puzzle: Puzzle) -> Grade? {
+  claim if result is some(grade) {
+    every easier: Grade {
+      if Int(easier) <= Int(grade) {
+        deduce(puzzle, deductions_up_to(easier)).is_solved() == (easier == grade)
+      }
+    }
+  }
+
   try Grade.all.first_where(grade => deduce(puzzle, deductions_up_to(grade)).is_solved())
 }

@@ -40,6 +40,23 @@ pub fn Grid.is_open(self, row: Line, column: Line) -> Bool { (@rows[row] & bit(c
 
 pub fn Grid.open_count(self) -> Int { @rows.sum(row => row.count_ones()) }
 
+// A grid that can be finished has nine cells open at least, and if that's all, it's finished.
+pub proof fn nine_cells_are_the_rings(grid: Grid, rings: Rings) {
+  require grid.admits(rings)
+  claim grid.open_count() >= table_size
+  claim if grid.open_count() == table_size {
+    grid.is_open_where((row, column) => rings[column] == row)
+  }
+
+  prove every row in 0..table_size { grid.is_open(row, chair_of(rings, row)) }
+  prove every row in 0..table_size { grid.rows[row].count_ones() >= 1 }
+
+  if grid.open_count() == table_size {
+    prove every row in 0..table_size { grid.rows[row].count_ones() == 1 }
+    prove every row in 0..table_size { grid.only_column(row) is not none }
+  }
+}
+
 pub fn Grid.open_columns(self, row: Line) -> List<Line> {
   claim every column in 0..table_size { result.has(column) == @is_open(row, column) }
 

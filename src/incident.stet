@@ -3,6 +3,7 @@ import random { Rng }
 import ./deduction { Deduction, Grade, deduce, deductions_up_to, grade_of }
 import ./draft { Draft }
 import ./family { Family }
+import ./marks { solved_marks_are_the_answer }
 import ./uniqueness { Verified, verify }
 
 // All that the two sheets are drawn from.
@@ -13,6 +14,10 @@ pub type Incident {
   pub readonly verified: Verified,
 }
   claim grade_of(@verified.puzzle) == @grade
+
+  // Nobody has to guess: the grade's deductions leave the answer's cells, and no others.
+  claim deduce(@verified.puzzle, deductions_up_to(@grade))
+    .spell_out(@verified.answer, @verified.puzzle.route(@verified.answer))
 
 table arrow_count(grade: Grade) -> Size {
   :easy   => 4
@@ -43,6 +48,8 @@ pub fn generate(seed: u64, grade: Grade) -> Incident {
     draft = polish(family, grade, edit rng) else continue
     verified = verify(draft.puzzle(), draft.seating) else panic("a deduction was unsound")
     if grade_of(verified.puzzle) != grade { panic("a polished draft has the wrong grade") }
+    spec marks = deduce(verified.puzzle, deductions_up_to(grade))
+    proof solved_marks_are_the_answer(marks, verified.puzzle, verified.answer)
     return Incident { seed, grade, family, verified }
   }
 }
