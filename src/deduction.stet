@@ -34,6 +34,8 @@ pub fn Deduction.grade(self) -> Grade {
 
 // Every deduction that a puzzle of this grade may need, the easiest first.
 pub fn deductions_up_to(grade: Grade) -> List<Deduction> {
+  claim every deduction in result { Int(deduction.grade()) <= Int(grade) }
+
   var all = List<Deduction>()
   for a in 0..table_size {
     all.extend([:no_loop(a), :follow_habit(a), :match_arrow(a), :read_back(a)])
@@ -47,6 +49,17 @@ pub fn deductions_up_to(grade: Grade) -> List<Deduction> {
 // Returns the marks with more struck out, not yet settled, or none if this tells nothing new.
 pub fn Deduction.apply(self, habits: Habits, marks: Marks) -> Marks? {
   claim if result is some(next) { keeps_the_truth(habits, marks, next) }
+
+  // A hard step never asks for more than three cases. The figure is README.md's.
+  claim if result is not none {
+    match self {
+      :whoever_sits(chair) =>
+        range_list(0, 9).count(cousin => marks.seats.is_open(cousin, chair)) <= 3
+      :wherever_sits(cousin) =>
+        range_list(0, 9).count(chair => marks.seats.is_open(cousin, chair)) <= 3
+      else => true
+    }
+  }
 
   var next = marks
   match self {

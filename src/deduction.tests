@@ -68,6 +68,20 @@ test "a cousin who sits at one of two arrows puts the one they name at the end o
   expect after(:wherever_sits(8), marks).seats.open_columns(3) == [5, 8]
 }
 
+test "a hard step goes through three cases, but not four" {
+  var by_chair = marks_with([(3, 7)], []), by_cousin = marks_with([(4, 8), (1, 5), (8, 3)], [])
+  for cousin in [0, 3, 5, 6, 7] { by_chair.seats.strike(cousin, 3) }
+  for chair in [0, 2, 3, 6, 7] { by_cousin.seats.strike(8, chair) }
+  expect Deduction.whoever_sits(3).apply(dinner_habits, by_chair) is none
+  expect Deduction.wherever_sits(8).apply(dinner_habits, by_cousin) is none
+
+  by_chair.seats.strike(1, 3)
+  by_cousin.seats.strike(8, 5)
+  expect by_chair.seats.open_rows(3).size == 3 and by_cousin.seats.open_columns(8).size == 3
+  expect Deduction.whoever_sits(3).apply(dinner_habits, by_chair) is not none
+  expect Deduction.wherever_sits(8).apply(dinner_habits, by_cousin) is not none
+}
+
 test "a puzzle with several answers has no grade" { expect grade_of(dinner([], [])) is none }
 
 test "the grade is that of the hardest deduction needed" {

@@ -59,12 +59,14 @@ pub proof fn nine_cells_are_the_rings(grid: Grid, rings: Rings) {
 
 pub fn Grid.open_columns(self, row: Line) -> List<Line> {
   claim every column in 0..table_size { result.has(column) == @is_open(row, column) }
+  claim result.size == range_list(0, table_size).count(column => @is_open(row, column))
 
   lines_where(at => @is_open(row, at))
 }
 
 pub fn Grid.open_rows(self, column: Line) -> List<Line> {
   claim every row in 0..table_size { result.has(row) == @is_open(row, column) }
+  claim result.size == range_list(0, table_size).count(row => @is_open(row, column))
 
   lines_where(at => @is_open(at, column))
 }

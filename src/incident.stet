@@ -19,6 +19,14 @@ pub type Incident {
   claim deduce(@verified.puzzle, deductions_up_to(@grade))
     .spell_out(@verified.answer, @verified.puzzle.route(@verified.answer))
 
+  // The easier deductions get stuck well short of that. The figure is NOTES.md's.
+  claim if @grade == :medium {
+    deduce(@verified.puzzle, deductions_up_to(:easy)).doubt() >= 30
+  }
+  claim if @grade == :hard {
+    deduce(@verified.puzzle, deductions_up_to(:medium)).doubt() >= 30
+  }
+
 table arrow_count(grade: Grade) -> Size {
   :easy   => 4
   :medium => 4
@@ -46,8 +54,12 @@ pub fn generate(seed: u64, grade: Grade) -> Incident {
   family = Family.draw(edit rng)
   loop {
     draft = polish(family, grade, edit rng) else continue
-    verified = verify(draft.puzzle(), draft.seating) else panic("a deduction was unsound")
+    verified = verify(draft.puzzle(), draft.seating) else panic("a solved draft has one answer")
     if grade_of(verified.puzzle) != grade { panic("a polished draft has the wrong grade") }
+    if deduce(verified.puzzle, deductions_below(grade)).doubt() < min_doubt_left {
+      panic("the easier deductions nearly solve a polished draft")
+    }
+
     spec marks = deduce(verified.puzzle, deductions_up_to(grade))
     proof solved_marks_are_the_answer(marks, verified.puzzle, verified.answer)
     return Incident { seed, grade, family, verified }
@@ -57,7 +69,7 @@ pub fn generate(seed: u64, grade: Grade) -> Incident {
 // Draws a draft, and keeps each revision that's no worse, until there's nothing wrong with it.
 fn polish(family: Family, grade: Grade, edit rng: Rng) -> Draft? {
   allowed = deductions_up_to(grade)
-  easier = allowed.filter(deduction => deduction.grade() != grade)
+  easier = deductions_below(grade)
   var draft = Draft.draw(family, arrow_count(grade), name_count(grade), edit rng)
   var faults = count_faults(draft, allowed, easier)
   for _ in 0..max_revisions {
@@ -73,6 +85,12 @@ fn polish(family: Family, grade: Grade, edit rng: Rng) -> Draft? {
   }
 
   none
+}
+
+table deductions_below(grade: Grade) -> List<Deduction> {
+  :easy   => []
+  :medium => deductions_up_to(:easy)
+  :hard   => deductions_up_to(:medium)
 }
 
 // The cells that the allowed deductions leave in doubt, plus those that the easier ones should
