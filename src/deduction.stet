@@ -32,9 +32,11 @@ pub fn Deduction.grade(self) -> Grade {
   }
 }
 
+pub spec fn Deduction.is_within(self, limit: Grade) -> Bool { Int(@grade()) <= Int(limit) }
+
 // Every deduction that a puzzle of this grade may need, the easiest first.
 pub fn deductions_up_to(grade: Grade) -> List<Deduction> {
-  claim every deduction in result { Int(deduction.grade()) <= Int(grade) }
+  claim every deduction in result { deduction.is_within(grade) }
 
   var all = List<Deduction>()
   for a in 0..table_size {
