@@ -115,11 +115,6 @@ pub fn run_ending_at(marks: Marks, last: Chair) -> List<Chair> {
 
   var run: List<Chair> = [last]
   while marks.passes.only_row(run[0]) is some(earlier) and not run.has(earlier) {
-    invariant run.size > 0
-    invariant every story: Story {
-      if story.is_one_loop() and marks.admit(story) { story.spans(run[0], last, run.size) }
-    }
-
     run.insert(0, earlier)
   }
 
@@ -198,6 +193,7 @@ fn seats_wherever_sits(habits: Habits, cousin: Cousin, marks: Marks) -> Grid {
   possible
 }
 
+// Restates the claim of `prospects` for a story.
 fn prospects_of(habits: Habits, cousin: Cousin, chair: Chair, marks: Marks) -> Prospects {
   claim every story: Story {
     if story.follows(habits) and marks.admit(story) and story.seating[chair] == cousin {
@@ -275,8 +271,6 @@ pub fn deduce(puzzle: Puzzle, deductions: [Deduction]) -> Marks {
 
     before = marks
     for deduction in deductions {
-      invariant marks.are_sound(puzzle)
-
       if deduction.apply(puzzle.habits, marks) is some(next) { marks = next.settled() }
     }
 

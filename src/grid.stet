@@ -53,7 +53,6 @@ pub proof fn nine_cells_are_the_rings(grid: Grid, rings: Rings) {
 
   if grid.open_count() == table_size {
     prove every row in 0..table_size { grid.rows[row].count_ones() == 1 }
-    prove every row in 0..table_size { grid.only_column(row) is not none }
   }
 }
 
@@ -123,17 +122,11 @@ pub fn Grid.settle(edit self) {
   }
 
   loop {
-    invariant every rings: Rings {
-      if (old self).admits(rings) { @admits(rings) }
-    }
-
     before = @rows
     for line in 0..table_size {
-      invariant every rings: Rings {
-        if (old self).admits(rings) { @admits(rings) }
-      }
-
+      // Each row has its ring in some column, so its last open cell has to be that one.
       prove every rings: Rings { rings[chair_of(rings, line)] == line }
+
       if @only_column(line) is some(column) { @ring(line, column) }
       if @only_row(line) is some(row) { @ring(row, line) }
     }

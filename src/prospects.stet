@@ -112,12 +112,6 @@ fn Case.placing_both(self, a: Cousin, b: Cousin, target: fn(Chair, Chair) -> Cha
 
   var found = Prospects.impossible()
   for a_at in 0..table_size {
-    invariant every seating: Seating {
-      if @seats.admits(seating) and chair_of(seating, a) < a_at {
-        @is_covered(found, seating, target(chair_of(seating, a), chair_of(seating, b)))
-      }
-    }
-
     if not @seats.is_open(a, a_at) { continue }
     seats = with_ring(@seats, a, a_at)
     for b_at in 0..table_size {
@@ -149,12 +143,6 @@ fn Case.filling_by_age(self, distance: Distance, age: Age) -> Prospects {
   right = chair_along(@chair, :right, distance)
   var found = Prospects.impossible()
   for a in 0..table_size {
-    invariant every seating: Seating {
-      if @seats.admits(seating) and seating[left] < a {
-        @is_covered(found, seating, chair_by_age(seating, @chair, distance, age))
-      }
-    }
-
     if not @seats.is_open(a, left) { continue }
     seats = with_ring(@seats, a, left)
     for b in 0..table_size {

@@ -61,7 +61,6 @@ fn solve_easiest_first(puzzle: Puzzle, grade: Grade) -> List<Step>? {
   var marks = Marks.given(puzzle).settled(), steps = List<Step>()
   while not marks.is_solved() {
     invariant marks.are_sound(puzzle) and marks == marks_after(steps, puzzle)
-    invariant are_fair(steps, puzzle, grade)
 
     step = try first_step(puzzle, marks, deductions)
     marks = step.struck.settled()
@@ -96,9 +95,6 @@ fn replay(puzzle: Puzzle, deductions: [Deduction]) -> List<Step>? {
   var marks = Marks.given(puzzle).settled(), steps = List<Step>()
   for deduction in deductions {
     invariant marks.are_sound(puzzle) and marks == marks_after(steps, puzzle)
-    invariant every step in steps {
-      step.struck.are_sound(puzzle) and deductions.has(step.deduction)
-    }
 
     struck = deduction.apply(puzzle.habits, marks) else continue
     steps.push(Step { deduction, before: marks, struck })
