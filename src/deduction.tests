@@ -69,7 +69,8 @@ test "a cousin who sits at one of two arrows puts the one they name at the end o
 }
 
 test "a hard step goes through three cases, but not four" {
-  var by_chair = marks_with([(3, 7)], []), by_cousin = marks_with([(4, 8), (1, 5), (8, 3)], [])
+  var by_chair = marks_with([(3, 7)], [])
+  var by_cousin = marks_with([(4, 8), (1, 5), (8, 3), (5, 4)], [])
   for cousin in [0, 3, 5, 6, 7] { by_chair.seats.strike(cousin, 3) }
   for chair in [0, 2, 3, 6, 7] { by_cousin.seats.strike(8, chair) }
   expect Deduction.whoever_sits(3).apply(dinner_habits, by_chair) is none

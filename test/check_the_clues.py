@@ -9,6 +9,13 @@ from sheet import ATE, CHAIRS, distance_from, drawings, same, saved_sheets
 # The arrows and the names that README.md says are given.
 GIVEN = {"easy": (4, 2), "medium": (4, 1), "hard": (3, 1)}
 
+# What the title block tells a solver to expect.
+ADVICE = {
+    "easy": "Always work from a known name or a known arrow.",
+    "medium": "You’ll have to weigh habits against the passes still open.",
+    "hard": "You’ll need what holds in each of two or three cases.",
+}
+
 
 def check_grid(grid, rows, columns, known, impossible=frozenset()):
     """What's known is ringed, and only that and the impossible cross anything out."""
@@ -77,6 +84,7 @@ def check_nothing_is_given_away(puzzle, grade):
 def check_title_block(sheet, kind, grade, seed):
     same([text.words for text in sheet.texts_within(0, 273, 170, 297) if text.bold],
          [kind, grade.upper(), str(seed)])
+    assert ADVICE[grade] in sheet.words_within(0, 273, 210, 297)
 
 
 for grade, seed in drawings(range(20)):
