@@ -7,6 +7,7 @@ the answer.
 """
 import collections
 import re
+import sys
 
 from pencil import MOST_CASES, Pencil
 from sheet import ATE, GRADES, drawings, one, same, saved_sheets
@@ -177,6 +178,8 @@ for grade, seed in drawings(range(40)):
     with saved_sheets(grade, seed) as (puzzle, answer):
         followed += check(puzzle, answer, grade)
 
-# Some wordings are rare, and a change to the generator could leave one out of these seeds.
-for pattern in [pattern for _, _, pattern in SENTENCES] + ["must be in", "can’t be in", "must hold", "can’t hold"]:
-    assert any(re.search(pattern, words) for words in followed), f"add a seed that says: {pattern}"
+# Some wordings are rare, and a change to the generator could leave one out of the usual seeds.
+if not sys.argv[1:]:
+    facts = ["must be in", "can’t be in", "must hold", "can’t hold"]
+    for pattern in [pattern for _, _, pattern in SENTENCES] + facts:
+        assert any(re.search(pattern, words) for words in followed), f"add a seed that says: {pattern}"
