@@ -27,19 +27,39 @@ exits with 2 for a wrong option, and with 1 if it can't save.
 - The program says that a seating fits just when the plate, passed by habit from chair 1, reaches
   everyone exactly once, the ninth cousin's habit points at someone who has declined, and the given
   arrows and names are right.
+- No deduction crosses out a cell that's true of a seating that fits. Nor do the marks that the grids
+  start with, or ringing the last cell in a row or a column. So when the deductions leave 18 cells,
+  those are the answer's seats and passes.
+- The steps of a worked solution cross out nothing true either, and end at the answer. None names a
+  deduction that's harder than the puzzle's grade.
+- A hard deduction never goes through more than three sitters or chairs.
+
+The proofs are about the puzzle as the program holds it, and stop before anything is worded or drawn.
+They don't show that a run finishes, or that a deduction finds all that it could.
 
 **Checked on every run,** before anything is saved
 - The answer fits, and no other seating does. The search for another is proved to miss none.
-- The deductions of the puzzle's grade solve it, and the easier ones alone don't.
+- The deductions of the puzzle's grade solve it. In a medium or hard puzzle, the easier ones alone
+  leave at least 30 cells to cross out.
 
 **Only tested**
-- That no deduction crosses out something true, and that the worked solution says what its steps do.
-- That a puzzle is found for every seed. A thousand of each grade took under 0.2 s apiece.
-- That the sheets show the puzzle and its answer faithfully. test/solve_from_sheet.py reads the
-  English and the arrows from the saved SVG, tries every seating, and compares the answer sheet.
+- That a puzzle is found for every seed. A thousand of each grade took under 0.3 s apiece.
 - That the marginal notes have no names, figures or directions, and that the lettering fits.
+- That the sheets show the puzzle and its answer faithfully, and that the program's deductions are
+  the ones in the table above. These scripts in test/ read the saved SVG, and share no code with the
+  program. They need python3.
+
+| Script | Seeds of each grade | What it checks |
+|-|-|-|
+| solve_from_sheet.py | 10 | By the printed notes, habits and arrows, just one seating fits. The answer's plan and words show it, and the puzzle's plan doesn't name its eater. |
+| check_the_clues.py | 20 | Each ring, cross and measurement agrees with the plan. The family follows NOTES.md, and no extra name is given. |
+| grade_from_sheet.py | 20 | A second pencil solver finds the same answer and grade, and is stuck with 30 cells or more at the easier ones. |
+| follow_the_working.py | 40 | Each step's words follow from the reader's grids for the reason given, its stars and gains are right, and the last leaves the answer. |
+
+To try other seeds, such as 100 to 199, run one in an empty folder with the built program's path in
+PROGRAM, and the arguments `100 200`.
 
 ## The code
 The rules are in src/seating, habit, puzzle and uniqueness. The pencil solver is grid, marks,
-prospects, deduction, working and explain. Puzzles are made by family, draft and incident. The rest
-draws the sheets.
+prospects, deduction, working and explain, and story has the terms for its proofs. Puzzles are made
+by family, draft and incident. The rest draws the sheets.
