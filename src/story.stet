@@ -1,6 +1,5 @@
 // What really happened at a dinner, in the terms of the pencil grids. Only proofs use this: a
 // deduction is sound if marks that admit a story still admit it afterward.
-import arrays
 import ./grid { Rings }
 import ./marks { eaten }
 import ./puzzle { Habits, Puzzle, Route, last_turn }
@@ -70,8 +69,7 @@ spec fn turns_of(route: Rings) -> Rings {
   claim every chair in 0..table_size { route[result[chair]] == chair }
   claim every turn in 0..table_size { result[route[turn]] == turn }
 
-  chairs: Rings = [0, 1, 2, 3, 4, 5, 6, 7, 8]
-  arrays.map(chairs, chair => chair_of(route, chair))
+  for_each_chair(chair => chair_of(route, chair))
 }
 
 spec fn senders_of(route: Rings, turns: Rings) -> Rings {
@@ -81,5 +79,9 @@ spec fn senders_of(route: Rings, turns: Rings) -> Rings {
     result[chair] == route[if turns[chair] == 0 { last_turn } else { turns[chair] - 1 }]
   }
 
-  arrays.map(turns, turn => route[if turn == 0 { last_turn } else { turn - 1 }])
+  for_each_chair(chair => route[if turns[chair] == 0 { last_turn } else { turns[chair] - 1 }])
+}
+
+spec fn for_each_chair(item: fn(Chair) -> Chair) -> [Chair; table_size] {
+  [item(0), item(1), item(2), item(3), item(4), item(5), item(6), item(7), item(8)]
 }
