@@ -15,7 +15,7 @@ ATE = "ate"  # The last column of the passes grid.
 GRADES = ("easy", "medium", "hard")
 
 # `at` is on the baseline, except that for centered lettering it's the middle of the capitals.
-Text = namedtuple("Text", "at words size bold")
+Text = namedtuple("Text", "at words size bold anchor turn")
 Circle = namedtuple("Circle", "center radius stroke")
 Head = namedtuple("Head", "tip base fill")
 Line = namedtuple("Line", "points stroke is_dashed")
@@ -49,10 +49,10 @@ def same(found, expected):
 
 def read_text(element):
     x, y, turn = map(float, re.findall(r"-?[\d.]+", element.get("transform")))
-    size = float(element.get("font-size"))
-    rise = 0.36 * size if element.get("text-anchor") == "middle" else 0
+    size, anchor = float(element.get("font-size")), element.get("text-anchor")
+    rise = 0.36 * size if anchor == "middle" else 0
     at = (x + rise * math.sin(math.radians(turn)), y - rise * math.cos(math.radians(turn)))
-    return Text(at, element.text, size, element.get("font-weight") == "bold")
+    return Text(at, element.text, size, element.get("font-weight") == "bold", anchor, turn)
 
 
 class Sheet:

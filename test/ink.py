@@ -1,0 +1,50 @@
+"""The paper that each mark covers, as a convex outline: a list of corners, which are complex numbers."""
+import cmath
+import math
+
+# Helvetica's widths in thousandths of the size, as Chromium measures them in Liberation Sans.
+REGULAR = {222: "ijl’", 278: " ,.:Ift", 333: "r-", 389: "*", 500: "Jcksvxyz", 556: "0123456789Labdeghnopqu–",
+           611: "FTZ", 667: "ABEKPSVXY", 722: "CDHNRUw", 778: "GOQ", 833: "Mm", 944: "W", 1000: "→"}
+BOLD = {278: " ,.Iijl’", 333: ":ft-", 389: "*r", 500: "z", 556: "0123456789Jaceksvxy–", 611: "FLTZbdghnopqu",
+        667: "EPSVXY", 722: "ABCDHKNRU", 778: "GOQw", 833: "M", 889: "m", 944: "W", 1000: "→"}
+WIDTHS = {(letter, bold): width / 1000 for bold, table in ((False, REGULAR), (True, BOLD))
+          for width, letters in table.items() for letter in letters}
+
+
+def box(origin, direction, left, top, right, bottom):
+    corners = ((left, top), (right, top), (right, bottom), (left, bottom))
+    return [origin + direction / abs(direction) * complex(*corner) for corner in corners]
+
+
+def letters(text):
+    width = text.size * sum(WIDTHS[letter, text.bold] for letter in text.words)
+    left = {"start": 0, "middle": -width / 2, "end": -width}[text.anchor]
+    baseline = 0.36 * text.size if text.anchor == "middle" else 0
+    descent = 0.21 * text.size if set(text.words) & set("gjpqy,") else 0
+    return box(complex(*text.at), cmath.rect(1, math.radians(text.turn)),
+               left, baseline - 0.72 * text.size, left + width, baseline + descent)
+
+
+def shaft(arrow):
+    tail, tip = complex(*arrow.tail), complex(*arrow.tip)
+    return box(tail, tip - tail, 0, -0.25, abs(tip - tail), 0.25)
+
+
+def head(arrow):
+    tail, tip = complex(*arrow.tail), complex(*arrow.tip)
+    back = 3 * (tail - tip) / abs(tail - tip)
+    return [tip, *(tip + back * cmath.rect(1, math.radians(angle)) for angle in (-17, 17))]
+
+
+def disc(circle):
+    return [complex(*circle.center) + cmath.rect(circle.radius, math.tau * at / 24) for at in range(24)]
+
+
+def touch(a, b):
+    """Two convex outlines are apart just when an edge of one has all of the other beyond it."""
+    for outline in (a, b):
+        for start, end in zip(outline, outline[1:] + outline[:1]):
+            across_a, across_b = ([(corner / (end - start)).imag for corner in each] for each in (a, b))
+            if max(across_a) < min(across_b) or max(across_b) < min(across_a):
+                return False
+    return True
