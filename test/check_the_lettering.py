@@ -1,19 +1,54 @@
 #!/usr/bin/env python3
-"""Checks that the labels on a saved plan can be read."""
-import itertools
+"""Checks that all the lettering on a saved sheet can be read, and that each label is plainly one arrow's."""
+import math
 
 import ink
-from sheet import RED, saved_sheets
+from sheet import RED, distance_from, drawings, saved_sheets
 
-with saved_sheets("hard", 17) as (puzzle, _):
-    for text, arrow in itertools.product(puzzle.texts_on_table(), puzzle.red_arrows()):
-        assert not ink.touch(ink.letters(text), ink.shaft(arrow)), f"an arrow runs through {text.words}"
+# More seeds with a crowded plan, on the puzzle or on the answer.
+CROWDED = [158, 380, 1106]
 
-with saved_sheets("easy", 158) as (puzzle, _):
-    for a, b in itertools.combinations(puzzle.texts_on_table(), 2):
-        assert not ink.touch(ink.letters(a), ink.letters(b)), f"{a.words} is printed over {b.words}"
 
-with saved_sheets("medium", 1106) as (_, answer):
-    rings = [circle for circle in answer.circles if circle.stroke == RED]
-    for a, b in itertools.combinations(rings, 2):
-        assert not ink.touch(ink.disc(a), ink.disc(b)), "one pass's number covers another's"
+def faults_in_lettering(sheet):
+    """No words cross the border, or touch other words."""
+    lettering = sorted(((ink.letters(text), text.words) for text in sheet.texts),
+                       key=lambda each: min(corner.imag for corner in each[0]))
+    for at, (outline, words) in enumerate(lettering):
+        if not all(8.5 < corner.real < 201.5 and 8.5 < corner.imag < 288.5 for corner in outline):
+            yield f"{words} crosses the border"
+        bottom = max(corner.imag for corner in outline)
+        for other, other_words in lettering[at + 1:]:
+            if min(corner.imag for corner in other) > bottom:
+                break
+            if ink.touch(outline, other):
+                yield f"{words} touches {other_words}"
+
+
+def faults_on_table(sheet):
+    """A label touches no bowl, no arrow and no other label, except that a ringed one is on its own shaft."""
+    arrows = sheet.red_arrows()
+    marks = [ink.head(arrow) for arrow in arrows] + [
+        ink.disc(circle) for circle in sheet.circles
+        if any(math.dist(circle.center, bowl) < 0.1 for bowl in sheet.bowls.values())]
+    for text in sheet.texts_on_table():
+        _, *others = sorted(arrows, key=lambda arrow: distance_from(arrow, text.at))
+        rings = [ink.disc(circle) for circle in sheet.circles
+                 if circle.stroke == RED and math.dist(circle.center, text.at) < 0.1]
+        [outline] = rings or [ink.letters(text)]
+        shafts = [ink.shaft(arrow) for arrow in (others if rings else arrows)]
+        if any(ink.touch(outline, mark) for mark in marks + shafts):
+            yield f"{text.words} touches another mark"
+        marks.append(outline)
+
+        # check_the_clues.py takes a label this near an arrow to be that arrow's.
+        if distance_from(others[0], text.at) < 2.2:
+            yield f"{text.words} could belong to either of two arrows"
+
+
+faults = []
+for grade, seed in drawings([*range(40), *CROWDED]):
+    with saved_sheets(grade, seed) as sheets:
+        for kind, sheet in zip(("puzzle", "answer"), sheets):
+            faults += [f"{grade} {kind} {seed}: {fault}"
+                       for fault in (*faults_in_lettering(sheet), *faults_on_table(sheet))]
+assert not faults, "\n".join([*faults, f"{len(faults)} faults"])
