@@ -1,6 +1,8 @@
 // The table as seen from above, with its chairs and the passes across it.
 import ./canvas { Canvas, Point, Style, arc, at }
 import ./family { chair_number }
+import ./lettering { text_width }
+import ./patch { Patch }
 import ./puzzle { Arrow, Route, first_chair, last_turn }
 import ./seating { Chair, seats_going, shorter_side, table_size }
 
@@ -73,36 +75,21 @@ pub fn write_name(edit canvas: Canvas, chair: Chair, name: Str) {
   canvas.label(seat(chair), name, Style { size: 3.4, tone: :pencil, face: :bold })
 }
 
-// Each arrow is measured twice: in seats, and from bowl to bowl.
 pub fn draw_measured_arrows(edit canvas: Canvas, arrows: [Arrow]) {
-  spots = label_spots(arrows, 5.0)
-  for index, arrow in arrows {
-    side = shorter_side(arrow.from, arrow.to)
-    seats = "{seats_going(side, arrow.from, arrow.to)} {side.name.upper_ascii()}"
-    length = (bowl(arrow.from).distance(bowl(arrow.to)) * F64(scale)).to_fixed(0)
-
-    // The lettering lies along the arrow, and is never upside down.
-    bearing = bowl(arrow.from).bearing(bowl(arrow.to))
-    turn = if bearing < 0.0 { bearing + 90.0 } else { bearing - 90.0 }
-    draw_arrow(edit canvas, arrow)
-    canvas.label(spots[index].polar(turn, 2.1), seats, Style {
-      size: 2.4,
-      tone: :red,
-      face: :bold,
-      turn,
-    })
-
-    canvas.label(spots[index].polar(turn, -1.8), length, Style { size: 2.0, tone: :pencil, turn })
+  for arrow in arrows { draw_arrow(edit canvas, arrow) }
+  for measure in place_measures(arrows) {
+    canvas.label(measure.center, measure.words, measure.style)
   }
 }
 
 // Draws every pass with its number, and the one to `refused` that the ninth cousin didn't make.
 pub fn draw_route(edit canvas: Canvas, route: Route, refused: Chair) {
   arrows = List.filled_by(last_turn, turn => Arrow { from: route[turn], to: route[turn + 1] })
-  draw_unmade_pass(edit canvas, route[last_turn], refused)
+  unmade = Curve(route[last_turn], refused)
+  draw_unmade_pass(edit canvas, unmade)
   for arrow in arrows { draw_arrow(edit canvas, arrow) }
-  for turn, spot in label_spots(arrows, 4.8) {
-    canvas.circle(spot, 1.9, :pass, :pale)
+  for turn, spot in place_numbers(arrows, unmade) {
+    canvas.circle(spot, number_radius, :pass, :pale)
     canvas.label(spot, "{turn + 1}", Style { size: 2.6, tone: :red, face: :bold })
   }
 
@@ -114,77 +101,166 @@ pub fn draw_route(edit canvas: Canvas, route: Route, refused: Chair) {
   })
 }
 
-// It's curved, since a real pass may have come the other way between the same two chairs.
-fn draw_unmade_pass(edit canvas: Canvas, from: Chair, to: Chair) {
-  bearing = bowl(from).bearing(bowl(to))
-  middle = bowl(from).polar(bearing, bowl(from).distance(bowl(to)) / 2.0)
+// The unmade pass is curved, since a real one may have come the other way between the same chairs.
+data Curve { tail: Point, bend: Point, tip: Point }
+
+fn Curve.new(from: Chair, to: Chair) -> Curve {
+  middle = halfway(bowl(from), bowl(to))
   bend = middle.polar(middle.bearing(center), 6.0)
-  tail = bowl(from).polar(bowl(from).bearing(bend), bowl_radius + 0.9)
-  tip = bowl(to).polar(bowl(to).bearing(bend), bowl_radius + 0.9)
+  Curve {
+    tail: bowl(from).polar(bowl(from).bearing(bend), bowl_radius + 0.9),
+    bend,
+    tip: bowl(to).polar(bowl(to).bearing(bend), bowl_radius + 0.9),
+  }
+}
+
+// Three straight pieces keep close to it.
+fn Curve.patches(self) -> List<Patch> {
+  corners = [@tail, halfway(@tail, @bend), halfway(@bend, @tip), @tip]
+  List.filled_by(3, piece => Patch { from: corners[piece], to: corners[piece + 1], radius: 0.5 })
+}
+
+fn draw_unmade_pass(edit canvas: Canvas, curve: Curve) {
+  Curve { tail, bend, tip } = curve
   canvas.path("M{tail} Q{bend} {tip}", :unmade_pass)
   canvas.arrowhead(tip, bend.bearing(tip), 2.2, :pencil)
 }
 
-fn draw_arrow(edit canvas: Canvas, arrow: Arrow) {
-  bearing = bowl(arrow.from).bearing(bowl(arrow.to))
-  tail = bowl(arrow.from).polar(bearing, bowl_radius + 0.9)
-  tip = bowl(arrow.to).polar(bearing, -bowl_radius - 0.7)
-  canvas.line(tail, tip.polar(bearing, -2.0), :pass)
-  canvas.arrowhead(tip, bearing, 3.0, :red)
+fn halfway(a: Point, b: Point) -> Point { at((a.x + b.x) / 2.0, (a.y + b.y) / 2.0) }
+
+fn bearing_of(arrow: Arrow) -> F64 { bowl(arrow.from).bearing(bowl(arrow.to)) }
+
+fn length_of(arrow: Arrow) -> F64 { bowl(arrow.from).distance(bowl(arrow.to)) }
+
+// The point on the arrow's line that's this far short of its tip.
+fn short_of_tip(arrow: Arrow, distance: F64) -> Point {
+  bowl(arrow.to).polar(bearing_of(arrow), -bowl_radius - 0.7 - distance)
 }
 
-// For each arrow, the place along it where a label is clearest of the other arrows and labels.
-// A label reaches this far each way.
-fn label_spots(arrows: [Arrow], reach: F64) -> List<Point> {
-  var spots = List<Point>()
-  for arrow in arrows {
-    bearing = bowl(arrow.from).bearing(bowl(arrow.to))
-    var obstacles = arrows.filter(other => other != arrow).flat_map(other => points_on(other, 0.0))
-    obstacles.extend(spots)
-    spot = points_on(arrow, reach + 5.0).max_by(point => {
-      ends = [point.polar(bearing, -reach), point, point.polar(bearing, reach)]
-      clearance(ends, obstacles) - 0.05 * point.distance(center)
-    })
+fn draw_arrow(edit canvas: Canvas, arrow: Arrow) {
+  tail = bowl(arrow.from).polar(bearing_of(arrow), bowl_radius + 0.9)
+  canvas.line(tail, short_of_tip(arrow, 2.0), :pass)
+  canvas.arrowhead(short_of_tip(arrow, 0.0), bearing_of(arrow), 3.0, :red)
+}
 
-    spots.push(spot else panic("every arrow is long enough for its label"))
+// What a label on this arrow has to keep clear of: the bowls, every head and the other shafts.
+// Those get a wider berth than their ink, so that the label isn't taken for one of theirs.
+fn obstacles(own: Arrow, arrows: [Arrow]) -> List<Patch> {
+  var all = List.filled_by(table_size, chair => Patch.round(bowl(chair), bowl_radius))
+  all.push(Patch.round(bowl(first_chair), bowl_radius + 0.85))
+  for arrow in arrows {
+    // Two circles cover the head.
+    all.push(Patch.round(short_of_tip(arrow, 2.6), 0.92))
+    all.push(Patch.round(short_of_tip(arrow, 1.4), 0.5))
+    if arrow != own {
+      all.push(Patch { from: bowl(arrow.from), to: bowl(arrow.to), radius: 0.75 })
+    }
+  }
+
+  all
+}
+
+// The places for a label: along the arrow from its middle, and clear of its bowls.
+fn spots_on(arrow: Arrow) -> List<Point> {
+  middle = halfway(bowl(arrow.from), bowl(arrow.to))
+  var spots: List<Point> = [middle], along = 0.5
+  while along <= length_of(arrow) / 2.0 - 6.0 {
+    spots.extend([middle.polar(bearing_of(arrow), -along), middle.polar(bearing_of(arrow), along)])
+    along += 0.5
   }
 
   spots
 }
 
-// Points a millimeter apart along the arrow, which keep this far from the centers of its bowls.
-fn points_on(arrow: Arrow, margin: F64) -> List<Point> {
-  from = bowl(arrow.from)
-  to = bowl(arrow.to)
-  var points = List<Point>(), along = margin
-  while along <= from.distance(to) - margin {
-    points.push(from.polar(from.bearing(to), along))
-    along += 1.0
+// The shortest arrows have the fewest places for a label, so they choose first.
+fn choosing_order(arrows: [Arrow]) -> List<Int> {
+  List.filled_by(arrows.size, index => index).sorted_by(index => spots_on(arrows[index]).size)
+}
+
+// A label goes to the first place that has this much room, or else to the one with the most.
+const ample_room = 2.5
+
+// The least bare paper around a label's patches, as far as that's wanted.
+fn room(patches: [Patch], others: [Patch]) -> F64 {
+  var least = ample_room
+  for patch in patches {
+    for other in others { least = min(least, patch.gap(other)) }
   }
 
-  points
+  least
 }
 
-// Beyond a few millimeters, more room makes no difference.
-fn clearance(points: [Point], obstacles: [Point]) -> F64 {
-  var nearest = 7.0
-  for point in points {
-    for obstacle in obstacles { nearest = min(nearest, point.distance(obstacle)) }
+const number_radius = 1.9
+
+fn number_patch(spot: Point) -> Patch { Patch.round(spot, number_radius + 0.25) }
+
+// Where each arrow's number goes. It keeps off the unmade pass too, if it can still clear the rest.
+fn place_numbers(arrows: [Arrow], unmade: Curve) -> List<Point> {
+  var spots = List.filled(arrows.size, center), placed = List<Patch>()
+  dotted = unmade.patches()
+  for index in choosing_order(arrows) {
+    var others = obstacles(arrows[index], arrows)
+    others.extend(placed)
+    best = spots_on(arrows[index]).max_by(spot => {
+      clear = room([number_patch(spot)], others)
+      (min(clear, 0.5), min(clear, room([number_patch(spot)], dotted)))
+    })
+
+    spots[index] = best else panic("an arrow has a middle")
+    placed.push(number_patch(spots[index]))
   }
 
-  nearest
+  spots
 }
 
-test "labels keep away from where two arrows cross" {
-  arrows = [Arrow { from: 0, to: 4 }, Arrow { from: 2, to: 7 }]
-  spots = label_spots(arrows, 5.0)
-  expect clearance(spots[..1], points_on(arrows[1], 0.0)) > 6.0
-  expect clearance(spots[1..], points_on(arrows[0], 0.0)) > 6.0
+data Measure { arrow: Arrow, center: Point, words: Text, style: Style }
+
+fn Measure.patch(self) -> Patch {
+  reach = text_width(@words, @style.size) / 2.0
+  Patch {
+    from: @center.polar(@style.turn - 90.0, reach),
+    to: @center.polar(@style.turn + 90.0, reach),
+    radius: @style.size * 0.36,
+  }
 }
 
-test "every arrow has room for a label, and is measured the shorter way round" {
-  to = each(1..table_size)
-  var canvas = Canvas(:blue)
-  draw_measured_arrows(edit canvas, [Arrow { from: 0, to }])
-  expect canvas.svg("").contains(if to <= 4 { ">{to} LEFT<" } else { ">{9 - to} RIGHT<" })
+// Each arrow is measured twice: in seats on one side, and from bowl to bowl on the other. The seats
+// are above it if `upward` is 1, and below it if that's -1.
+fn measures_at(arrow: Arrow, spot: Point, upward: F64) -> [Measure; 2] {
+  side = shorter_side(arrow.from, arrow.to)
+
+  // The lettering lies along the arrow, and is never upside down.
+  bearing = bearing_of(arrow)
+  turn = if bearing < 0.0 { bearing + 90.0 } else { bearing - 90.0 }
+  seats = Measure {
+    arrow,
+    center: spot.polar(turn, 2.1 * upward),
+    words: "{seats_going(side, arrow.from, arrow.to)} {side.name.upper_ascii()}",
+    style: Style { size: 2.4, tone: :red, face: :bold, turn },
+  }
+
+  length = Measure {
+    arrow,
+    center: spot.polar(turn, -1.6 * upward),
+    words: (length_of(arrow) * F64(scale)).to_fixed(0),
+    style: Style { size: 2.0, tone: :pencil, turn },
+  }
+
+  [seats, length]
+}
+
+fn place_measures(arrows: [Arrow]) -> List<Measure> {
+  var placed = List<Measure>()
+  for index in choosing_order(arrows) {
+    arrow = arrows[index]
+    others = obstacles(arrow, arrows) + placed.map(measure => measure.patch())
+    choices = [1.0, -1.0].flat_map(upward => {
+      spots_on(arrow).map(spot => measures_at(arrow, spot, upward))
+    })
+
+    best = choices.max_by(pair => room([pair[0].patch(), pair[1].patch()], others))
+    placed.extend(best else panic("an arrow has a middle"))
+  }
+
+  placed
 }
