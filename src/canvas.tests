@@ -18,3 +18,7 @@ test "a paragraph says where the next line would go" {
   expect canvas.paragraph(at(5.0, 10.0), 14.0, "no you have it", Style { size: 4.0 })
     == at(5.0, 20.0)
 }
+
+test "a picture asks to be printed on the whole of an A4 page" {
+  expect Canvas(each(Paper.all)).svg("").contains(`<style>@page { size: A4; margin: 0 }</style>`)
+}
