@@ -56,7 +56,7 @@ test "sheets of the same name are replaced" with scenarios {
     names = ["dumpling-easy-1.svg", "dumpling-easy-1-answer.svg"]
     for name in names { write_file(name, "old") }
     expect run_command("-s 1").exit_code == 0
-    for name in names { expect saved(name).starts_with("<svg") }
+    for name in names { expect saved(name).lines()[1].starts_with("<svg") }
   })
 }
 
