@@ -6,6 +6,8 @@
   his sister Mei, on Mei's left".
 - A round table can be turned, so some chair has to be fixed before "exactly one seating" can be
   true. Here chair 1 is, by definition, where the plate was first set down.
+- The spec names no size of paper. The sheets are A4, and ask the browser for an A4 page, so they
+  have to be scaled down to print on Letter. The alternative is an option for a Letter layout.
 
 ## What must always hold
 1. Exactly one seating fits what's printed on the puzzle sheet, and it's the one on the answer.

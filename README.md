@@ -35,7 +35,8 @@ exits with 2 for a wrong option, and with 1 if it can't save.
 - A hard deduction never goes through more than three sitters or chairs.
 
 The proofs are about the puzzle as the program holds it, and stop before anything is worded or drawn.
-They don't show that a run finishes, or that a deduction finds all that it could.
+They don't show that a run finishes, or that a deduction finds all that it could. That each step of a
+worked solution follows from the one before, by the deduction that it names, is only tested.
 
 **Checked on every run,** before anything is saved
 - The answer fits, and no other seating does. The search for another is proved to miss none.
@@ -44,7 +45,9 @@ They don't show that a run finishes, or that a deduction finds all that it could
 
 **Only tested**
 - That a puzzle is found for every seed. A thousand of each grade took under 0.3 s apiece.
-- That the marginal notes have no names, figures or directions, and that the lettering fits.
+- That the puzzle's marginal notes have no names, figures or directions, and that the lettering fits.
+- That Chromium prints each sheet on one A4 page. No other browser has been tried.
+- That the sheets land in the named folder, even if it's reached through a link.
 - That the sheets show the puzzle and its answer faithfully, and that the program's deductions are
   the ones in the table above. These scripts in test/ read the saved SVG, and share no code with the
   program. They need python3.
@@ -53,6 +56,7 @@ They don't show that a run finishes, or that a deduction finds all that it could
 |-|-|-|
 | solve_from_sheet.py | 10 | By the printed notes, habits and arrows, just one seating fits. The answer's plan and words show it, and the puzzle's plan doesn't name its eater. |
 | check_the_clues.py | 20 | Each ring, cross and measurement agrees with the plan. The family follows NOTES.md, and no extra name is given. |
+| check_the_lettering.py | 43 | No words touch each other or the border. A label on the table touches no bowl or red arrow, except that a pass's number sits on its own arrow. |
 | grade_from_sheet.py | 20 | A second pencil solver finds the same answer and grade, and is stuck with 30 cells or more at the easier ones. |
 | follow_the_working.py | 40 | Each step's words follow from the reader's grids for the reason given, its stars and gains are right, and the last leaves the answer. |
 

@@ -1,5 +1,5 @@
-// The draftsman's notes. They never mention a cousin, a chair's number or a direction, so that
-// nobody takes one for a clue.
+// The draftsman's notes. A puzzle's never mention a cousin, a chair's number or a direction, so
+// that nobody takes one for a clue.
 import random
 import ./canvas { Canvas, Point, Style }
 import ./frame { Sheet }
