@@ -1,13 +1,9 @@
 # Notes
 
 ## Open questions
-- "Whoever sits beside his sister" could be either of two people, and yet every habit must read
-  only one way. So that habit is printed with the sister's name and a side: "whoever sits beside
-  his sister Mei, on Mei's left".
-- A round table can be turned, so some chair has to be fixed before "exactly one seating" can be
-  true. Here chair 1 is, by definition, where the plate was first set down.
-- The spec names no size of paper. The sheets are A4, and ask the browser for an A4 page, so they
-  have to be scaled down to print on Letter. The alternative is an option for a Letter layout.
+- The reasons may say "nothing that a later step finds", and yet must leave out no open case. In a
+  hard step, a case that's still open on the grids can turn out to be impossible. Its line says why,
+  though its cell isn't crossed out until later.
 
 ## What must always hold
 1. Exactly one seating fits what's printed on the puzzle sheet, and it's the one on the answer.
@@ -17,8 +13,16 @@
 4. I never have to guess. Sound pencil deductions lead from the sheet to the answer.
 5. The grade is that of the hardest deduction that I need: easier ones alone get stuck.
 6. The puzzle sheet doesn't give the answer away, and its marginal notes are never clues.
+7. A book's puzzle and answer are drawn just as that grade, drawing number and paper give them
+   alone, and the hints are that puzzle's.
+8. Every line of the reasons is true, follows from the sheet and the earlier steps, and leaves out
+   no open case.
+9. No nudge states a seat, a pass or who ate it.
 
 ## Other rules
+- A habit of passing beside a brother or sister is printed with that cousin's name and a side.
+- Chair 1 is where the plate was first set down.
+- A4 is the only size of paper.
 - Left and right are a seated cousin's own, facing the table. Left is clockwise on the plan.
 - A seating in which a habit points at its own cousin doesn't fit, even if that's the ninth cousin.
 - An arrow is one of the eight passes that were made, and doesn't say which.
@@ -32,3 +36,8 @@
   one on either paper.
 - The output folder is made if it's missing, and sheets of the same name are replaced. The answer is
   saved first.
+- A book's plan has no spaces, signs or empty parts, and its grades are in lower case.
+- A book's answers are saved first, then its hints, and then its puzzles.
+- The teaching page follows `--paper`, and has no grade or drawing number. The cousins in its
+  examples are in no puzzle.
+- On the teaching page and the hints, even the title block's small print is as large as the habits.
