@@ -3,4 +3,4 @@ stet 55 sha384:26ddffcae810c9e652173bd82c143449b901fbec22662ef3d37be99e9c436ea6b
 // All that this program may access. If its code needs more, stet check says what to add.
 // Don't list the whole current folder: a link in it could then not be the output folder.
 limits src/main.stet
-  may edit $--out, dumpling-*.svg
+  may edit $--out, dumpling-*.svg, dumpling-book-*.html

@@ -1,4 +1,5 @@
 // The sheet with the seating, the route and a way to reach them.
+import markup
 import ./canvas { Canvas, Paper, Style, at }
 import ./explain { gains, reasoning }
 import ./family { Family, chair_number }
@@ -13,7 +14,7 @@ import ./seating { Chair }
 import ./section
 import ./working { Step, work_out }
 
-pub fn draw(incident: Incident, paper: Paper) -> Text {
+pub fn draw(incident: Incident, paper: Paper) -> Html {
   Incident { seed, grade, family, verified } = incident
   route = verified.puzzle.route(verified.answer)
   refused = verified.puzzle.pass_from(verified.answer, route[last_turn])

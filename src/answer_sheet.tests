@@ -10,7 +10,7 @@ test "the answer names the eater, and has every step in lettering that can be re
   Incident { family, verified, .. } = incident
   eater = verified.answer[verified.puzzle.route(verified.answer)[8]]
   steps = steps_of(incident)
-  sheet = draw(incident, :blue)
+  sheet = draw(incident, :blue).xml()
   expect sheet.contains(">{family.name(eater)} ate it, in chair")
   expect sheet.contains("{steps.size}.</text>")
   expect lay_out(steps, family).style.size >= 2.4

@@ -148,11 +148,8 @@ pub fn Canvas.paragraph(edit self, start: Point, width: F64, words: Str, style: 
   @lines(start, wrap(words, style.size, width), style)
 }
 
-// Without this, a browser prints on a page of its own choosing, and the sheet runs on to a second.
-const page_setup = `<?xml-stylesheet type="text/css" href="data:text/css,@page{size:A4;margin:0}"?>`
-
-pub fn Canvas.svg(self, title: Str) -> Text {
-  picture: Html = """
+pub fn Canvas.svg(self, title: Str) -> Html {
+  """
     <svg xmlns="http://www.w3.org/2000/svg" width="210mm" height="297mm" viewBox="0 0 210 297" font-family="{typefaces}" stroke-linejoin="round" stroke-linecap="round" text-rendering="geometricPrecision">
     <title>{title}</title>
     <pattern id="hatching" width="0.9" height="0.9" patternUnits="userSpaceOnUse" patternTransform="rotate(45)"><rect width="0.18" height="0.9" fill="{@paper.dim}"/></pattern>
@@ -160,5 +157,4 @@ pub fn Canvas.svg(self, title: Str) -> Text {
     {@parts}</svg>
 
     """
-  "{page_setup}\n{picture.xml()}"
 }

@@ -7,8 +7,8 @@ test "a picture has its paper, its shapes and its escaped words" {
   var canvas = Canvas(:blue)
   canvas.line(at(1.0, 2.0), at(3.0, 4.0 / 3.0), :plain)
   canvas.text(at(0.0, 0.0), "pork & <chive>", Style { size: 3.0 })
-  svg = canvas.svg("Lunch")
-  expect svg.starts_with("{page_setup}\n<svg xmlns=") and svg.ends_with("</svg>\n")
+  svg = canvas.svg("Lunch").xml()
+  expect svg.starts_with("<svg xmlns=") and svg.ends_with("</svg>\n")
   expect svg.contains(`fill="#17457f"`) and svg.contains(`d="M1,2 L3,1.33"`)
   expect svg.contains(">pork &amp; &lt;chive&gt;</text>")
 }
@@ -17,8 +17,4 @@ test "a paragraph says where the next line would go" {
   var canvas = Canvas(:white)
   expect canvas.paragraph(at(5.0, 10.0), 14.0, "no you have it", Style { size: 4.0 })
     == at(5.0, 20.0)
-}
-
-test "a picture asks to be printed on the whole of an A4 page" {
-  expect Canvas(each(Paper.all)).svg("").contains(`@page{size:A4;margin:0}`)
 }

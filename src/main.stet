@@ -1,21 +1,29 @@
 import cli
 import io
 import ./answer_sheet
+import ./binding { svg_file }
+import ./book { Book }
 import ./canvas { Paper }
+import ./contents { Contents }
 import ./deduction { Grade }
 import ./incident { generate }
 import ./puzzle_sheet
 
 // Draws a logic puzzle about nine cousins and the last dumpling, and its answer, as SVG.
 data Options {
-  grade: Grade = :easy,  // how hard the puzzle is
+  grade: Grade?,         // how hard the puzzle is; easy if left out
+  book: Contents?,       // make a book with hints, as HTML: easy:3,medium:2,hard:1
   seed: u64?,            // the drawing number, which repeats a puzzle; random if left out
   paper: Paper = :blue,  // white saves ink
   out: cli.File?,        // the folder to write in; the current one if left out
-}
+} where grade is none or book is none, "--grade can't be used with --book"
 
 Options is cli.Cli {
-  grade as "-g --grade", seed as "-s --seed", paper as "--paper", out as "-o --out DIR"
+  grade as "-g --grade",
+  book as "--book PLAN",
+  seed as "-s --seed",
+  paper as "--paper",
+  out as "-o --out DIR"
 }
 
 // A drawing number that's picked at random is kept short enough to type again.
@@ -24,23 +32,53 @@ const random_seeds = 1_000_000
 fn run(options: Options) {
   seed = options.seed else u64(Random.below(random_seeds))
   folder: Path = options.out?.path() else "."
-  made = generate(seed, options.grade)
-  puzzle = puzzle_sheet.draw(made.verified.puzzle, made.family, seed, made.grade, options.paper)
-  answer = answer_sheet.draw(made, options.paper)
+  match options.book {
+    some(contents) => save_book(contents, seed, options.paper, folder)
+    none => save_sheets(options.grade else :easy, seed, options.paper, folder)
+  }
+}
+
+fn save_sheets(grade: Grade, seed: u64, paper: Paper, folder: Path) {
+  made = generate(seed, grade)
+  puzzle = puzzle_sheet.draw(made.verified.puzzle, made.family, seed, made.grade, paper)
+  answer = answer_sheet.draw(made, paper)
 
   // The answer is saved first, so that a run that's cut short leaves no puzzle without one.
   name = "dumpling-{made.grade.name}-{seed}"
   puzzle_path: Path = "{folder}/{name}.svg"
   answer_path: Path = "{folder}/{name}-answer.svg"
   io.make_folders(folder)
-  io.save(answer_path, answer)
-  io.save(puzzle_path, puzzle)
+  io.save(answer_path, svg_file(answer))
+  io.save(puzzle_path, svg_file(puzzle))
   Console.print("{puzzle_path}")
   Console.print("{answer_path}")
 }
 
+fn save_book(contents: Contents, seed: u64, paper: Paper, folder: Path) {
+  drawings = contents.drawings(seed) else fail cli.invalid(
+    "no-you-have-it",
+    "the book's last drawing number is past the largest seed",
+  )
+
+  book = Book.draw(drawings, paper)
+  name = "dumpling-book-{seed}"
+  puzzles_path: Path = "{folder}/{name}.html"
+  answers_path: Path = "{folder}/{name}-answers.html"
+  io.make_folders(folder)
+  io.save(answers_path, book.answers)
+  io.save(puzzles_path, book.puzzles)  // Last, for the same reason as a single puzzle.
+  Console.print("{puzzles_path}")
+  Console.print("{answers_path}")
+}
+
 fn main() -> u8 {
   options = cli.read<Options>("no-you-have-it") catch e { return cli.report(e) }
-  run(options) catch e { return io.report(1, "no-you-have-it: {e}") }
+  run(options) catch e {
+    return match e {
+      cli.Error(mistake) => cli.report(mistake)
+      io.Error(reason) => io.report(1, "no-you-have-it: {reason}")
+    }
+  }
+
   0
 }

@@ -47,5 +47,5 @@ test "every arrow has room for a label, and is measured the shorter way round" {
   to = each(1..table_size)
   var canvas = Canvas(:blue)
   draw_measured_arrows(edit canvas, [Arrow { from: 0, to }])
-  expect canvas.svg("").contains(if to <= 4 { ">{to} LEFT<" } else { ">{9 - to} RIGHT<" })
+  expect canvas.svg("").xml().contains(if to <= 4 { ">{to} LEFT<" } else { ">{9 - to} RIGHT<" })
 }

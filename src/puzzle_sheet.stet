@@ -1,4 +1,5 @@
 // The sheet that's solved. It's never given the answer, so it can't show it.
+import markup
 import ./canvas { Canvas, Paper, Style, at }
 import ./deduction { Grade }
 import ./family { Family }
@@ -24,7 +25,7 @@ const rules = [
   "Exactly one seating fits. Do not guess.",
 ]
 
-pub fn draw(puzzle: Puzzle, family: Family, seed: u64, grade: Grade, paper: Paper) -> Text {
+pub fn draw(puzzle: Puzzle, family: Family, seed: u64, grade: Grade, paper: Paper) -> Html {
   var canvas = Canvas(paper)
   frame.draw_frame(edit canvas, :puzzle, seed, grade, preface)
   section.draw_section(edit canvas, :puzzle, seed)

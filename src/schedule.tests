@@ -13,7 +13,7 @@ test "every habit fits on its two lines" (seed: u64, owner: Line, habit: Habit) 
 test "the grids are printed with a ring for each clue, and no others" {
   var rng = random.new(1), canvas = Canvas(:blue)
   draw_schedule(edit canvas, dinner([(1, 5), (0, 2)], [3]), Family.draw(edit rng))
-  expect canvas.svg("").count(`stroke="#b0401a"`) == 3
+  expect canvas.svg("").xml().count(`stroke="#b0401a"`) == 3
 }
 
 test "the route starts with a name only if the first chair's is given" {
@@ -22,5 +22,5 @@ test "the route starts with a name only if the first chair's is given" {
   chair = each(0, 1)
   puzzle = dinner([], [chair])
   draw_route_spaces(edit canvas, puzzle, family)
-  expect canvas.svg("").contains(">{family.name(puzzle.seated[0].cousin)}<") == (chair == 0)
+  expect canvas.svg("").xml().contains(">{family.name(puzzle.seated[0].cousin)}<") == (chair == 0)
 }

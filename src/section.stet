@@ -207,8 +207,8 @@ test "both sheets show the same dumpling, before and after" (seed: u64) {
   dumpling = Dumpling(seed)
   draw_section(edit before, :puzzle, seed)
   draw_section(edit after, :answer, seed)
-  expect before.svg("").contains("{dumpling.filling}, as offered")
-  expect after.svg("").contains("{dumpling.filling}, formerly")
-  expect after.svg("").contains(dumpling.wrapper())
-    and not after.svg("").contains(dumpling.cavity())
+  expect before.svg("").xml().contains("{dumpling.filling}, as offered")
+  expect after.svg("").xml().contains("{dumpling.filling}, formerly")
+  expect after.svg("").xml().contains(dumpling.wrapper())
+    and not after.svg("").xml().contains(dumpling.cavity())
 }

@@ -1,0 +1,27 @@
+// Several puzzles, bound for printing.
+import markup
+import ./answer_sheet
+import ./binding { html_file }
+import ./canvas { Paper }
+import ./contents { Drawing }
+import ./frame { title }
+import ./incident { generate }
+import ./puzzle_sheet
+
+// Each is the text of a file.
+pub data Book { puzzles: Text, answers: Text }
+
+pub fn Book.draw(drawings: [Drawing], paper: Paper) -> Book {
+  var puzzles = List<Html>(), answers = List<Html>()
+  for drawing in drawings {
+    made = generate(drawing.seed, drawing.grade)
+    puzzles.push(puzzle_sheet.draw(made.verified.puzzle, made.family, made.seed, made.grade, paper))
+    answers.push(answer_sheet.draw(made, paper))
+  }
+
+  name = "book {drawings[0].seed}"
+  Book {
+    puzzles: html_file("{title}: {name}", puzzles),
+    answers: html_file("{title}: answers to {name}", answers),
+  }
+}
