@@ -7,12 +7,14 @@ import ./contents { Drawing }
 import ./frame { title }
 import ./incident { generate }
 import ./puzzle_sheet
+import ./teaching_sheet
 
 // Each is the text of a file.
 pub data Book { puzzles: Text, answers: Text }
 
 pub fn Book.draw(drawings: [Drawing], paper: Paper) -> Book {
   var puzzles = List<Html>(), answers = List<Html>()
+  puzzles.push(teaching_sheet.draw(paper))
   for drawing in drawings {
     made = generate(drawing.seed, drawing.grade)
     puzzles.push(puzzle_sheet.draw(made.verified.puzzle, made.family, made.seed, made.grade, paper))

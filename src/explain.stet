@@ -1,10 +1,12 @@
 // Puts the steps of a worked solution into words.
-import ./deduction { run_ending_at }
+import ./deduction { Grade, run_ending_at }
 import ./family { Family, chair_number }
 import ./grid { Grid, Line, lines_where }
 import ./marks { Marks, eaten }
 import ./seating { Chair, table_size }
 import ./working { Step }
+
+pub fn stars(grade: Grade) -> Text { "*".repeat(Int(grade)) }
 
 // What the step strikes out, and why.
 pub fn reasoning(step: Step, family: Family) -> Text {

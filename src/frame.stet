@@ -1,6 +1,7 @@
 // What every sheet has: a border, a heading and a title block.
 import ./canvas { Canvas, Point, Style, at }
 import ./deduction { Grade }
+import ./lettering { habit_size }
 
 pub const title = "No, You Have It"
 
@@ -20,24 +21,43 @@ table hardest_deduction(grade: Grade) -> Str {
   :hard   => "You’ll need what holds in each of two or three cases."
 }
 
+// One box of the title block.
+pub data Field { caption: Text, value: Text, remark: Text }
+
 pub fn draw_frame(edit canvas: Canvas, sheet: Sheet, seed: u64, grade: Grade, preface: Str) {
+  draw_head(edit canvas, sheet.subtitle, preface)
+  fields = [
+    Field {
+      caption: "SHEET {sheet.number} OF 2",
+      value: sheet.name_in_block,
+      remark: "Drawn after dinner.",
+    },
+    grade_field(grade, hardest_deduction(grade)),
+    number_field(seed),
+  ]
+  draw_title_block(edit canvas, fields, caption_size: 2.1, remark_size: 2.4)
+}
+
+// For the pages that only a book has. Nothing on them is smaller than the habits.
+pub fn draw_book_frame(edit canvas: Canvas, subtitle: Str, preface: Str, fields: [Field; 3]) {
+  draw_head(edit canvas, subtitle, preface)
+  draw_title_block(edit canvas, fields, caption_size: habit_size, remark_size: habit_size)
+}
+
+fn grade_field(grade: Grade, remark: Str) -> Field {
+  Field { caption: "GRADE", value: grade.name.upper_ascii(), remark }
+}
+
+fn number_field(seed: u64) -> Field {
+  Field { caption: "DRAWING NO.", value: "{seed}", remark: "One of a series. It keeps happening." }
+}
+
+fn draw_head(edit canvas: Canvas, subtitle: Str, preface: Str) {
   draw_border(edit canvas)
   canvas.text(at(left_edge, 22.5), title.upper_ascii(), Style { size: 10.0, face: :bold })
-  canvas.text(at(left_edge + 0.5, 28.6), sheet.subtitle, Style { size: 3.1, tone: :dim })
+  canvas.text(at(left_edge + 0.5, 28.6), subtitle, Style { size: 3.1, tone: :dim })
   _ = canvas.paragraph(at(112.0, 16.8), 86.0, preface, Style { size: 3.0 })
   canvas.line(at(8.0, 33.0), at(202.0, 33.0), :plain)
-
-  canvas.line(at(8.0, title_block_top), at(202.0, title_block_top), :heavy)
-  draw_field(
-    edit canvas,
-    8.0,
-    "SHEET {sheet.number} OF 2",
-    sheet.name_in_block,
-    "Drawn after dinner.",
-  )
-  draw_field(edit canvas, 46.0, "GRADE", grade.name.upper_ascii(), hardest_deduction(grade))
-  draw_field(edit canvas, 116.0, "DRAWING NO.", "{seed}", "One of a series. It keeps happening.")
-  draw_field(edit canvas, 172.0, "CHECKED BY", "AUNTIE", "Twice.")
 }
 
 fn draw_border(edit canvas: Canvas) {
@@ -45,12 +65,17 @@ fn draw_border(edit canvas: Canvas) {
   canvas.box(at(6.5, 6.5), 197.0, 284.0, :fine)
 }
 
-fn draw_field(edit canvas: Canvas, x: F64, caption: Str, value: Str, remark: Str) {
-  corner = at(x, title_block_top)
-  canvas.line(corner, corner.moved(0.0, 16.0), :plain)
-  canvas.text(corner.moved(4.0, 4.0), caption, Style { size: 2.1, tone: :dim })
-  canvas.text(corner.moved(4.0, 9.4), value, Style { size: 4.3, face: :bold })
-  canvas.text(corner.moved(4.0, 13.4), remark, Style { size: 2.4, tone: :dim, face: :italic })
+fn draw_title_block(edit canvas: Canvas, fields: [Field; 3], caption_size: F64, remark_size: F64) {
+  checker = Field { caption: "CHECKED BY", value: "AUNTIE", remark: "Twice." }
+  remark_style = Style { size: remark_size, tone: :dim, face: :italic }
+  canvas.line(at(8.0, title_block_top), at(202.0, title_block_top), :heavy)
+  for (x, field) in [(8.0, fields[0]), (46.0, fields[1]), (116.0, fields[2]), (172.0, checker)] {
+    corner = at(x, title_block_top)
+    canvas.line(corner, corner.moved(0.0, 16.0), :plain)
+    canvas.text(corner.moved(4.0, 4.0), field.caption, Style { size: caption_size, tone: :dim })
+    canvas.text(corner.moved(4.0, 9.4), field.value, Style { size: 4.3, face: :bold })
+    canvas.text(corner.moved(4.0, 13.4), field.remark, remark_style)
+  }
 }
 
 pub fn draw_heading(edit canvas: Canvas, position: Point, width: F64, words: Str) {

@@ -3,6 +3,9 @@
 
 pub const typefaces = "Helvetica, Arial, 'Liberation Sans', sans-serif"
 
+// The size of the habits on a puzzle sheet.
+pub const habit_size = 2.65
+
 // In millimeters, for letters of this size. It errs on the wide side.
 pub fn text_width(text: Str, size: F64) -> F64 {
   var thousandths = 0

@@ -100,8 +100,17 @@ test "a book's puzzles and answers are the sheets that are drawn alone" with sce
       answers += pages("dumpling-{grade}-{40 + index}-answer.svg")
     }
 
-    expect pages("dumpling-book-40.html") == puzzles
+    expect pages("dumpling-book-40.html")[1..] == puzzles
     expect pages("dumpling-book-40-answers.html") == answers
+  })
+}
+
+test "every book begins with the same teaching page" with scenarios {
+  with_tool(() => {
+    expect run_command("--book easy:1 -s 1").exit_code == 0
+    expect run_command("--book medium:2 -s 7").exit_code == 0
+    first = pages("dumpling-book-1.html")[0]
+    expect first.contains(">RINGS AND CROSSES<") and first == pages("dumpling-book-7.html")[0]
   })
 }
 

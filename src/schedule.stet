@@ -3,20 +3,20 @@ import ./canvas { Canvas, Point, Style, Tone, at }
 import ./family { Family, chair_number }
 import ./frame { draw_heading, left_edge, right_edge }
 import ./grid { Grid, Line }
-import ./lettering { text_width, wrap }
+import ./lettering { habit_size, text_width, wrap }
 import ./marks { Marks, eaten }
 import ./puzzle { Puzzle, first_chair }
 import ./seating { table_size }
 
 const heading_baseline = 173.0
 const top = 179.0
-const row_height = 7.0
-const cell_width = 4.7
+pub const row_height = 7.0
+pub const cell_width = 4.7
 const grid_width = cell_width * F64(table_size)
 
 const habit_left = 36.5
 const habit_width = 69.0
-const habit_style = Style { size: 2.65 }
+const habit_style = Style { size: habit_size }
 const seats_left = 107.0
 const passes_left = right_edge - grid_width
 
@@ -84,12 +84,16 @@ fn habit_lines(words: Str) -> List<Text> {
 fn draw_column(edit canvas: Canvas, grid: Grid, column: Line, x: F64, title: Str) {
   canvas.label(at(x + cell_width / 2.0, top - 2.1), title, Style { size: 2.8 })
   for row in 0..table_size {
-    corner = at(x, y_of(row))
-    middle = corner.moved(cell_width / 2.0, row_height / 2.0)
-    canvas.box(corner, cell_width, row_height, :faint, :pale)
-    if grid.only_column(row) == column { canvas.circle(middle, 1.5, :pass) }
-    if not grid.is_open(row, column) { draw_cross(edit canvas, middle) }
+    is_ringed = grid.only_column(row) == column
+    draw_cell(edit canvas, at(x, y_of(row)), is_ringed, is_crossed: not grid.is_open(row, column))
   }
+}
+
+pub fn draw_cell(edit canvas: Canvas, corner: Point, is_ringed: Bool, is_crossed: Bool) {
+  middle = corner.moved(cell_width / 2.0, row_height / 2.0)
+  canvas.box(corner, cell_width, row_height, :faint, :pale)
+  if is_ringed { canvas.circle(middle, 1.5, :pass) }
+  if is_crossed { draw_cross(edit canvas, middle) }
 }
 
 fn draw_cross(edit canvas: Canvas, middle: Point) {
