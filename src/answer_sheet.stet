@@ -1,7 +1,7 @@
 // The sheet with the seating, the route and a way to reach them.
 import markup
 import ./canvas { Canvas, Paper, Style, at }
-import ./explain { gains, reasoning, stars }
+import ./explain { gains, reasoning, step_number }
 import ./family { Family, chair_number }
 import ./frame { draw_heading, left_edge, right_edge, title_block_top }
 import ./incident { Incident }
@@ -115,7 +115,7 @@ fn draw_working(edit canvas: Canvas, steps: [Step], family: Family) {
   var position = at(left_edge + 6.5, working_top)
   for index, entry in entries {
     if index == split { position = at(position.x + column_pitch, working_top) }
-    number = "{stars(steps[index].deduction.grade())}{index + 1}."
+    number = step_number(index, steps[index].deduction)
     canvas.text(position.moved(-1.4, 0.0), number, Style { ..style, tone: :dim, anchor: :end })
 
     gains_end = position.moved(step_width, style.line_height() * F64(entry.gains_line))

@@ -1,5 +1,5 @@
 // Puts the steps of a worked solution into words.
-import ./deduction { Grade, run_ending_at }
+import ./deduction { Deduction, Grade, run_ending_at }
 import ./family { Family, chair_number }
 import ./grid { Grid, Line, lines_where }
 import ./marks { Marks, eaten }
@@ -7,6 +7,10 @@ import ./seating { Chair, table_size }
 import ./working { Step }
 
 pub fn stars(grade: Grade) -> Text { "*".repeat(Int(grade)) }
+
+pub fn step_number(index: Int, deduction: Deduction) -> Text {
+  "{stars(deduction.grade())}{index + 1}."
+}
 
 // What the step strikes out, and why.
 pub fn reasoning(step: Step, family: Family) -> Text {
@@ -130,17 +134,21 @@ fn options(marks: Marks, from: Chair) -> Text {
   "passes to {chairs(targets, "or")}{or_eats}"
 }
 
-fn chairs(lines: [Line], conjunction: Str) -> Text {
+pub fn chairs(lines: [Line], conjunction: Str) -> Text {
   listed(lines.map(chair => "{chair_number(chair)}"), conjunction)
+}
+
+pub fn names(lines: [Line], conjunction: Str, family: Family) -> Text {
+  listed(lines.map(one => "{family.name(one)}"), conjunction)
 }
 
 // Three or more cousins go by their initials.
 fn cousins(lines: [Line], conjunction: Str, family: Family) -> Text {
-  names = lines.map(one => "{if lines.size < 3 { family.name(one) } else { family.initial(one) }}")
-  listed(names, conjunction)
+  if lines.size < 3 { return names(lines, conjunction, family) }
+  listed(lines.map(one => "{family.initial(one)}"), conjunction)
 }
 
-fn listed(items: [Text], conjunction: Str) -> Text {
+pub fn listed(items: [Text], conjunction: Str) -> Text {
   last = items.size - 1
   if last == 0 { items[0] } else { "{items[..last].join(", ")} {conjunction} {items[last]}" }
 }

@@ -44,11 +44,11 @@ pub fn draw_book_frame(edit canvas: Canvas, subtitle: Str, preface: Str, fields:
   draw_title_block(edit canvas, fields, caption_size: habit_size, remark_size: habit_size)
 }
 
-fn grade_field(grade: Grade, remark: Str) -> Field {
+pub fn grade_field(grade: Grade, remark: Str) -> Field {
   Field { caption: "GRADE", value: grade.name.upper_ascii(), remark }
 }
 
-fn number_field(seed: u64) -> Field {
+pub fn number_field(seed: u64) -> Field {
   Field { caption: "DRAWING NO.", value: "{seed}", remark: "One of a series. It keeps happening." }
 }
 

@@ -63,11 +63,14 @@ fn save_book(contents: Contents, seed: u64, paper: Paper, folder: Path) {
   book = Book.draw(drawings, paper)
   name = "dumpling-book-{seed}"
   puzzles_path: Path = "{folder}/{name}.html"
+  hints_path: Path = "{folder}/{name}-hints.html"
   answers_path: Path = "{folder}/{name}-answers.html"
   io.make_folders(folder)
   io.save(answers_path, book.answers)
+  io.save(hints_path, book.hints)
   io.save(puzzles_path, book.puzzles)  // Last, for the same reason as a single puzzle.
   Console.print("{puzzles_path}")
+  Console.print("{hints_path}")
   Console.print("{answers_path}")
 }
 

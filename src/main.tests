@@ -90,8 +90,9 @@ fn pages(path: Str) -> List<Text> {
 
 test "a book's puzzles and answers are the sheets that are drawn alone" with scenarios {
   with_tool(() => {
-    expect run_command("--book easy:2,medium:2,hard:1,easy:1 --seed 40")
-      == CommandResult { stdout: "./dumpling-book-40.html\n./dumpling-book-40-answers.html\n" }
+    expect run_command("--book easy:2,medium:2,hard:1,easy:1 --seed 40") == CommandResult {
+      stdout: "./dumpling-book-40.html\n./dumpling-book-40-hints.html\n./dumpling-book-40-answers.html\n",
+    }
 
     var puzzles = List<Text>(), answers = List<Text>()
     for index, grade in ["easy", "easy", "medium", "medium", "hard", "easy"] {
@@ -115,7 +116,9 @@ test "every book begins with the same teaching page" with scenarios {
 }
 
 // In the order in which they're printed.
-fn book_paths(start: Str) -> List<Text> { ["", "-answers"].map(part => "{start}{part}.html") }
+fn book_paths(start: Str) -> List<Text> {
+  ["", "-hints", "-answers"].map(part => "{start}{part}.html")
+}
 
 fn printing(paths: [Text]) -> CommandResult { CommandResult { stdout: "{paths.join("\n")}\n" } }
 

@@ -1,0 +1,36 @@
+import ./deduction { Grade }
+import ./incident { generate }
+import ./marks { Marks }
+
+// Each piece of lettering, in the order in which it's drawn.
+fn lettering(page: Html) -> List<Text> {
+  page.xml().lines().filter_map(line => "{(try line.strip_suffix("</text>")).cut('>').1 else ""}")
+}
+
+test "step 4 of hard 17 is nudged toward the sitters of chair 7" {
+  words = lettering(draw(generate(17, :hard), :blue)[0]).join("|")
+  expect words.contains("|**4.|Try each possible sitter|chair 7|What holds whoever sits there?|5.|")
+}
+
+test "every page bears the grade and the drawing number" {
+  for page in draw(generate(17, :hard), :blue) {
+    expect lettering(page).has("HARD") and lettering(page).has("17")
+  }
+}
+
+test "one page holds a nudge for every cell that there is to cross out" {
+  incident = generate(0, each(Grade.all))
+  expect Marks.given(incident.verified.puzzle).doubt() <= 83
+
+  var canvas = Canvas(:blue), places = Set<Text>()
+  draw_nudges(edit canvas, List.filled(83, Deduction.cross_check(0)), incident.family)
+  for line in canvas.svg("").xml().lines() {
+    if not line.contains(">Match habits") { continue }
+    place = line.trim_prefix(`<text transform="translate(`).cut(')').0
+    [x, y] = place.split(',').filter_map(number => number.to_float()) else panic("it's a point")
+    expect x < right_edge - 80.0 and y < bottom
+    places.add(place)
+  }
+
+  expect places.size == 83
+}
