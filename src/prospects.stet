@@ -7,6 +7,7 @@ import ./seating { chair_along, chair_midway, chair_of, shorter_side }
 
 // What could still be true if a certain cousin sat in a certain chair.
 pub data Prospects {
+  aims: [Bool; table_size],    // where the habit could point, whether or not that pass is open
   passes: [Bool; table_size],  // that chair's row of the passes grid
   seats: Grid,
 }
@@ -40,14 +41,15 @@ pub fn prospects(habit: Habit, cousin: Cousin, chair: Chair, marks: Marks) -> Pr
 // Whether these allow for a seating in which the habit in `from` points at `to`. That's owed for
 // the pass and for eating, as far as each is still open.
 pub spec fn Prospects.cover(self, seating: Seating, to: Chair, from: Chair, open: Grid) -> Bool {
-  if to != from {
-    (if open.is_open(from, to) { @passes[to] and @seats.admits(seating) })
-      and if open.is_open(from, eaten) { @passes[eaten] and @seats.admits(seating) }
-  }
+  @aims[to]
+    and if to != from {
+      (if open.is_open(from, to) { @passes[to] and @seats.admits(seating) })
+        and if open.is_open(from, eaten) { @passes[eaten] and @seats.admits(seating) }
+    }
 }
 
 fn Prospects.impossible() -> Prospects {
-  Prospects { passes: [false; table_size], seats: Grid.all_struck() }
+  Prospects { aims: [false; table_size], passes: [false; table_size], seats: Grid.all_struck() }
 }
 
 // Adds one way to seat the people that the habit depends on, who are ringed in `seats`.
@@ -62,6 +64,7 @@ fn Prospects.add(edit self, case: Case, to: Chair, seats: Grid) {
     }
   }
 
+  @aims[to] = true
   if to == case.chair { return }
   may_eat = case.passes.is_open(case.chair, eaten)
   may_pass = to != eaten and case.passes.is_open(case.chair, to)
@@ -161,7 +164,7 @@ fn Case.filling_by_age(self, distance: Distance, age: Age) -> Prospects {
   found
 }
 
-fn with_ring(seats: Grid, cousin: Cousin, chair: Chair) -> Grid {
+pub fn with_ring(seats: Grid, cousin: Cousin, chair: Chair) -> Grid {
   var ringed = seats
   ringed.ring(cousin, chair)
   ringed

@@ -41,5 +41,6 @@ test "with everyone seated, a habit points where it does in the rules" (habit: H
     target = habit.target(seating, chair)
     expected = lines_where(to => target != chair and (to == target or to == eaten))
     expect prospects(habit, cousin, chair, marks).open_passes() == expected
+    expect lines_where(to => prospects(habit, cousin, chair, marks).aims[to]) == [target]
   }
 }
