@@ -3,9 +3,9 @@ import random { Rng }
 import ./habit { Habit }
 import ./seating { Chair, Cousin, Side }
 
-pub table Gender | possessive: Str | object: Str | sibling: Str {
-  female         | "her"           | "her"       | "sister"
-  male           | "his"           | "him"       | "brother"
+pub table Gender | subject: Str | possessive: Str | object: Str | sibling: Str {
+  female         | "she"        | "her"           | "her"       | "sister"
+  male           | "he"         | "his"           | "him"       | "brother"
 }
 
 pub data Person { name: Text, gender: Gender, age: Int, household: Int }
