@@ -2,7 +2,7 @@
 // fails.
 import ./explain { chairs, listed, names }
 import ./family { Family, Gender, chair_number }
-import ./grid { Grid, Line, lines_where }
+import ./grid { Grid, Line, RowOrColumn, lines_where }
 import ./marks { eaten }
 import ./puzzle { first_chair }
 import ./seating { chair_along, table_size }
@@ -102,12 +102,10 @@ fn by_sitting_there(case: Supposition, left: Grid, family: Family) -> List<Text>
   found
 }
 
-type SeatsLine = row(Line) | column(Line)
-
 // For each seat that it takes the habit to rule out, its row or its column: whichever the habit has
 // something to say about.
-fn telling_lines(case: Supposition, left: Grid) -> List<SeatsLine> {
-  var lines = List<SeatsLine>()
+fn telling_lines(case: Supposition, left: Grid) -> List<RowOrColumn> {
+  var lines = List<RowOrColumn>()
   for cousin in 0..table_size {
     for chair in case.seats().open_columns(cousin) {
       if left.is_open(cousin, chair) { continue }

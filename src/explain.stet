@@ -1,7 +1,7 @@
 // Puts the steps of a worked solution into words.
 import ./deduction { Deduction, Grade, run_ending_at }
 import ./family { Family, chair_number }
-import ./grid { Grid, Line, lines_where }
+import ./grid { Grid, Line, RowOrColumn, lines_where }
 import ./marks { Marks, eaten }
 import ./seating { Chair, table_size }
 import ./working { Step }
@@ -75,36 +75,49 @@ pub fn gains(step: Step, family: Family) -> List<Text> {
   found
 }
 
+// The answer has little room, so it may use initials.
+pub type Naming = briefly | in_full
+
 // Describes the seats that the step strikes out, a row or a column at a time, the fullest first.
-fn seat_news(step: Step, family: Family) -> Text {
+pub fn seat_news(step: Step, family: Family, naming: Naming = :briefly) -> Text {
   now = step.struck.seats
   var told = step.before.seats, facts = List<Text>()
-  loop {
-    lines = lines_where(_ => true)
-    cousin = lines.max_by(row => untold_chairs(told, now, row).size) else panic("there are nine")
-    chair =
-      lines.max_by(column => untold_sitters(told, now, column).size) else panic("there are nine")
-    lost_chairs = untold_chairs(told, now, cousin)
-    lost_sitters = untold_sitters(told, now, chair)
-    if lost_chairs.is_empty() { return listed(facts, "and") }
-
-    if lost_chairs.size >= lost_sitters.size {
-      facts.push(cousin_fact(family.name(cousin), now.open_columns(cousin), lost_chairs))
-      for lost in lost_chairs { told.strike(cousin, lost) }
-      if now.only_column(cousin) is some(only) { told.ring(cousin, only) }
-    } else {
-      facts.push(chair_fact(chair, now.open_rows(chair), lost_sitters, family))
-      for lost in lost_sitters { told.strike(lost, chair) }
-      if now.only_row(chair) is some(only) { told.ring(only, chair) }
+  while fullest_untold(told, now) is some(line) {
+    match line {
+      :row(cousin) => {
+        lost_chairs = untold_chairs(told, now, cousin)
+        facts.push(cousin_fact(family.name(cousin), now.open_columns(cousin), lost_chairs))
+        for lost in lost_chairs { told.strike(cousin, lost) }
+        if now.only_column(cousin) is some(only) { told.ring(cousin, only) }
+      }
+      :column(chair) => {
+        lost_sitters = untold_sitters(told, now, chair)
+        facts.push(chair_fact(chair, now.open_rows(chair), lost_sitters, family, naming))
+        for lost in lost_sitters { told.strike(lost, chair) }
+        if now.only_row(chair) is some(only) { told.ring(only, chair) }
+      }
     }
   }
+
+  listed(facts, "and")
 }
 
-fn untold_chairs(told: Grid, now: Grid, cousin: Line) -> List<Line> {
+// The line with the most cells that are open in `told` and struck out in `now`, if there are any.
+pub fn fullest_untold(told: Grid, now: Grid) -> RowOrColumn? {
+  lines = lines_where(_ => true)
+  cousin = lines.max_by(row => untold_chairs(told, now, row).size) else panic("there are nine")
+  chair =
+    lines.max_by(column => untold_sitters(told, now, column).size) else panic("there are nine")
+  in_row = untold_chairs(told, now, cousin).size
+  if in_row == 0 { return none }
+  if in_row >= untold_sitters(told, now, chair).size { :row(cousin) } else { :column(chair) }
+}
+
+pub fn untold_chairs(told: Grid, now: Grid, cousin: Line) -> List<Line> {
   told.open_columns(cousin).filter(chair => not now.is_open(cousin, chair))
 }
 
-fn untold_sitters(told: Grid, now: Grid, chair: Line) -> List<Line> {
+pub fn untold_sitters(told: Grid, now: Grid, chair: Line) -> List<Line> {
   told.open_rows(chair).filter(cousin => not now.is_open(cousin, chair))
 }
 
@@ -113,10 +126,13 @@ fn cousin_fact(name: Str, left: [Line], lost: [Line]) -> Text {
   "{name} can’t be in {chairs(lost, "or")}"
 }
 
-fn chair_fact(chair: Chair, left: [Line], lost: [Line], family: Family) -> Text {
+fn chair_fact(chair: Chair, left: [Line], lost: [Line], family: Family, naming: Naming) -> Text {
   subject = "chair {chair_number(chair)}"
-  if left.size <= lost.size { return "{subject} must hold {cousins(left, "or", family)}" }
-  "{subject} can’t hold {cousins(lost, "or", family)}"
+  if left.size <= lost.size {
+    return "{subject} must hold {cousins(left, "or", family, naming)}"
+  }
+
+  "{subject} can’t hold {cousins(lost, "or", family, naming)}"
 }
 
 fn sitters(marks: Marks, chair: Chair, family: Family) -> Text {
@@ -127,7 +143,7 @@ fn arrow(marks: Marks, from: Chair) -> Text {
   "pass from {chair_number(from)} to {chairs(marks.passes.open_columns(from), "or")}"
 }
 
-fn options(marks: Marks, from: Chair) -> Text {
+pub fn options(marks: Marks, from: Chair) -> Text {
   targets = marks.passes.open_columns(from).filter(to => to != eaten)
   if targets.is_empty() { return "eats it" }
   or_eats = if marks.passes.is_open(from, eaten) { ", or eats it" } else { "" }
@@ -142,9 +158,9 @@ pub fn names(lines: [Line], conjunction: Str, family: Family) -> Text {
   listed(lines.map(one => "{family.name(one)}"), conjunction)
 }
 
-// Three or more cousins go by their initials.
-fn cousins(lines: [Line], conjunction: Str, family: Family) -> Text {
-  if lines.size < 3 { return names(lines, conjunction, family) }
+// Named briefly, three or more cousins go by their initials.
+fn cousins(lines: [Line], conjunction: Str, family: Family, naming: Naming = :briefly) -> Text {
+  if lines.size < 3 or naming == :in_full { return names(lines, conjunction, family) }
   listed(lines.map(one => "{family.initial(one)}"), conjunction)
 }
 

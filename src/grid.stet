@@ -4,6 +4,8 @@ import ./seating { Seating, chair_of, table_size }
 // The position of a row or a column.
 pub type Line = Int where 0 <= it < table_size
 
+pub type RowOrColumn = row(Line) | column(Line)
+
 // A row has a bit for each cell that isn't struck out.
 pub type Grid { rows: [u16; table_size] }
 
