@@ -7,8 +7,11 @@ import ./family { Family }
 import ./frame { Field, draw_heading, left_edge, right_edge, title_block_top }
 import ./incident { Incident }
 import ./kind { kind_of }
+import ./lettering { habit_size, wrap }
 import ./nudge { question, where_to_look }
-import ./working { work_out }
+import ./puzzle { Habits }
+import ./reasons { Reasons, crossings, settlement }
+import ./working { Step, work_out }
 
 const nudges_preface = """
   Cover this page, and read down until a line helps. Each names a deduction from the front of the
@@ -16,8 +19,15 @@ const nudges_preface = """
   step has two.
   """
 
-table Part | subtitle: Str                             | preface: Str   | remark: Str {
-  nudges   | "THE LAST DUMPLING: POINTS OF INSPECTION" | nudges_preface | "The draftsman is only pointing."
+const reasons_preface = """
+  Read only the step that you need. Each starts from the grids as the steps before it leave them.
+  4→7 is the pass from chair 4 to chair 7. After crossing out, ring any cell that’s the last in its
+  row or column.
+  """
+
+table Part | subtitle: Str                                | preface: Str    | remark: Str {
+  nudges   | "THE LAST DUMPLING: POINTS OF INSPECTION"    | nudges_preface  | "The draftsman is only pointing."
+  reasons  | "THE LAST DUMPLING: SUPPORTING CALCULATIONS" | reasons_preface | "All cases were heard, out of politeness."
 }
 
 const full_width = right_edge - left_edge
@@ -29,39 +39,30 @@ pub fn draw(incident: Incident, paper: Paper) -> List<Html> {
   Incident { grade, family, verified, .. } = incident
   steps = work_out(verified.puzzle, grade) else panic("a graded puzzle is solved at its grade")
   deductions = steps.map(step => step.deduction)
-  [
-    draw_page(
-      incident,
-      paper,
-      :nudges,
-      1,
-      1,
-      (edit canvas) => draw_nudges(edit canvas, deductions, family),
-    ),
-  ]
+  reasons = paginate(
+    List.filled_by(steps.size, index => Entry(index, steps[index], verified.puzzle.habits, family))
+  )
+
+  count = 1 + reasons.size
+  List.filled_by(count, index => {
+    part: Part = if index == 0 { :nudges } else { :reasons }
+    var canvas = Canvas(paper)
+    draw_frame(edit canvas, incident, part, "HINTS {index + 1} OF {count}")
+    match part {
+      :nudges => draw_nudges(edit canvas, deductions, family)
+      :reasons => draw_reasons(edit canvas, reasons[index - 1], family)
+    }
+
+    canvas.svg("{frame.title}: {part.name} for {grade.name} puzzle {incident.seed}")
+  })
 }
 
-fn draw_page(
-  incident: Incident,
-  paper: Paper,
-  part: Part,
-  number: Int,
-  count: Int,
-  fill: fn(edit Canvas),
-) -> Html {
-  var canvas = Canvas(paper)
+fn draw_frame(edit canvas: Canvas, incident: Incident, part: Part, caption: Str) {
   frame.draw_book_frame(edit canvas, part.subtitle, part.preface, [
-    Field {
-      caption: "HINTS {number} OF {count}",
-      value: part.name.upper_ascii(),
-      remark: "Issued on request.",
-    },
+    Field { caption, value: part.name.upper_ascii(), remark: "Issued on request." },
     frame.grade_field(incident.grade, part.remark),
     frame.number_field(incident.seed),
   ])
-
-  fill(edit canvas)
-  canvas.svg("{frame.title}: {part.name} for {incident.grade.name} puzzle {incident.seed}")
 }
 
 // A step's number and stars, its kind and where to look.
@@ -94,5 +95,96 @@ fn draw_nudges(edit canvas: Canvas, deductions: [Deduction], family: Family) {
       style = Style { ..title_style, tone: :dim, face: :italic }
       canvas.text(start.moved(100.0, 0.0), question(kind_of(deduction)), style)
     }
+  }
+}
+
+const reasons_top = 35.0
+const title_height = 7.2
+const row_gap = 1.1
+const entry_gap = 1.2
+
+const label_left = left_edge + number_width
+const words_left = label_left + 21.0
+const habit_width = 55.0
+const argument_left = words_left + habit_width + 2.0
+
+const body = Style { size: 2.8 }
+const habit_style = Style { size: habit_size, tone: :dim, face: :italic }
+
+// A row of a step, broken into lines. A case has its habit between its label and its words.
+data Row { label: Text, habit: List<Text> = [], words: List<Text>, style: Style = body }
+
+fn Row.new(label: Str, words: Str, style: Style = body) -> Row {
+  size = if style.face == :bold { style.size * 1.1 } else { style.size }
+  Row { label, words: wrap(words, size, right_edge - words_left), style }
+}
+
+fn Row.height(self) -> F64 {
+  body.line_height() * F64(max(@habit.size, @words.size)) + row_gap
+}
+
+// The reasons for one step.
+data Entry { index: Int, deduction: Deduction, rows: List<Row> }
+
+fn Entry.new(index: Int, step: Step, habits: Habits, family: Family) -> Entry {
+  reasons = Reasons(step, habits, family)
+  var rows: List<Row> = [Row("So far", reasons.opening)]
+  for case in reasons.cases {
+    rows.push(Row {
+      label: case.title,
+      habit: wrap(case.habit, habit_style.size, habit_width),
+      words: wrap(case.argument, body.size, right_edge - argument_left),
+    })
+  }
+
+  if reasons.conclusion is some(words) { rows.push(Row("Finding", words)) }
+  rows.push(Row("Cross out", crossings(step, family)))
+  rows.push(Row("That settles", settlement(step, family), Style {
+    ..body,
+    tone: :accent,
+    face: :bold,
+  }))
+
+  Entry { index, deduction: step.deduction, rows }
+}
+
+fn Entry.height(self) -> F64 { title_height + @rows.sum(row => row.height()) + entry_gap }
+
+// Fills each page with whole steps. One step has nine cases at most, which take half a page.
+fn paginate(entries: [Entry]) -> List<List<Entry>> {
+  var pages = List<List<Entry>>()
+  for entry in entries {
+    if edit pages.last() is some(page)
+        and page.sum(above => above.height()) + entry.height() <= bottom - reasons_top {
+      page.push(entry)
+    } else {
+      pages.push([entry])
+    }
+  }
+
+  pages
+}
+
+fn draw_reasons(edit canvas: Canvas, entries: [Entry], family: Family) {
+  var top = reasons_top
+  for entry in entries {
+    draw_nudge(edit canvas, at(left_edge, top + 5.0), entry.index, entry.deduction, family)
+    top += title_height
+    for row in entry.rows {
+      baseline = top + body.size
+      (label_style, left) = if row.habit.is_empty() {
+        (Style { ..body, tone: :dim }, words_left)
+      } else {
+        (Style { ..body, face: :bold }, argument_left)
+      }
+
+      canvas.text(at(label_left, baseline), row.label, label_style)
+      _ = canvas.lines(at(words_left, baseline), row.habit, habit_style)
+      _ = canvas.lines(at(left, baseline), row.words, row.style)
+      top += row.height()
+    }
+
+    top += entry_gap
+    canvas.line(at(left_edge, top), at(right_edge, top), :fine)
   }
 }

@@ -34,3 +34,19 @@ test "one page holds a nudge for every cell that there is to cross out" {
 
   expect places.size == 83
 }
+
+test "the reasons begin a new page, and each page has only whole steps" {
+  incident = generate(0, each(Grade.all))
+  pages = draw(incident, :white).map(page => lettering(page))
+  expect pages[0].has("NUDGES") and not pages[0].has("Cross out")
+
+  var total = 0
+  for page in pages[1..] {
+    begun = page.count(words => words == "So far")
+    expect page.has("REASONS") and begun > 0
+    expect page.count(words => words == "That settles") == begun
+    total += begun
+  }
+
+  expect work_out(incident.verified.puzzle, incident.grade)?.size == total
+}
