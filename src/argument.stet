@@ -1,7 +1,7 @@
 // Argues one case of a step: where a habit could send the plate, what it would force, or why it
-// fails.
+// fails. As in a habit, no pronoun for its owner comes after another cousin's name.
 import ./explain { chairs, listed, names }
-import ./family { Family, Gender, chair_number }
+import ./family { Family, Gender, Person, chair_number }
 import ./grid { Grid, Line, RowOrColumn, lines_where }
 import ./marks { eaten }
 import ./puzzle { first_chair }
@@ -16,12 +16,12 @@ const longest_list = 5
 pub fn weigh(case: Supposition, family: Family) -> Text {
   found = case.prospects()
   aims = lines_where(to => found.aims[to])
-  gender = family.people[case.cousin].gender
+  Person { name, gender, .. } = family.people[case.cousin]
   if aims.is_empty() {
-    return "{premise(case, family)} Both can’t be so, and {gender.subject} can’t sit there."
+    return "{premise(case, family)} Both can’t be so, and {name} can’t sit there."
   }
 
-  points = "{gender.possessive} habit points at {some_chairs(aims, "", "any chair but ")}"
+  points = "{name}’s habit points at {some_chairs(aims, "", "any chair but ")}"
   words = "{sentence(points + objections(case, aims, gender))} {verdict(case, gender)}"
 
   // Who sits where is beside the point if the habit could still go either way by age.
@@ -88,7 +88,7 @@ pub fn force(case: Supposition, left: Grid, family: Family) -> Text {
 // What's ruled out before the habit is even read.
 fn by_sitting_there(case: Supposition, left: Grid, family: Family) -> List<Text> {
   Supposition { cousin, chair, marks, .. } = case
-  subject = "Sitting there, {family.people[cousin].gender.subject}"
+  subject = "Sitting there, {family.name(cousin)}"
   elsewhere =
     marks.seats.open_columns(cousin).filter(at => at != chair and not left.is_open(cousin, at))
   rivals =
@@ -127,7 +127,8 @@ fn need(case: Supposition, family: Family) -> Text {
   open = case.marks.passes.open_columns(case.chair)
   if open.has(eaten) {
     if not case.prospects().aims[case.chair] { return "That" }
-    return "The habit mustn’t point at {family.people[case.cousin].gender.possessive} own chair, which"
+    Person { name, gender, .. } = family.people[case.cousin]
+    return "{name}’s habit mustn’t point at {gender.possessive} own chair, which"
   }
 
   pass = "A pass to {chairs(open, "or")}"

@@ -23,18 +23,18 @@ fn forced(cousin: Line, chair: Line, marks: Marks) -> Text {
 
 test "a habit is weighed against an arrow" {
   marks = marks_with([(1, 5)], [0])
-  expect weighed(6, 1, marks) == "His habit points at 7. So he can’t pass to 6."
+  expect weighed(6, 1, marks) == "Gideon’s habit points at 7. So he can’t pass to 6."
   expect weighed(8, 1, marks)
-    == "Then Dara is anywhere but 1 or 2. His habit points at any chair but 1 or 2. So he could pass to 6."
+    == "Then Dara is anywhere but 1 or 2. Jun’s habit points at any chair but 1 or 2. So he could pass to 6."
 }
 
 test "with no arrow, it says why each pass fails" {
   expect weighed(6, 0, marks_with([(7, 6)], []))
-    == "His habit points at 7, but 1→7 is crossed out. Chair 1 didn’t eat it. So he can’t sit there."
+    == "Gideon’s habit points at 7, but 1→7 is crossed out. Chair 1 didn’t eat it. So he can’t sit there."
   expect weighed(1, 1, marks_with([], []))
-    == "His habit points at 1, but nobody passes to 1. So he could only eat it."
+    == "Boris’s habit points at 1, but nobody passes to 1. So he could only eat it."
   expect weighed(6, 6, marks_with([], []))
-    == "His habit points at 7, but 7 is his own chair. Not even the eater’s may do that. So he can’t sit there."
+    == "Gideon’s habit points at 7, but 7 is his own chair. Not even the eater’s may do that. So he can’t sit there."
 }
 
 test "a case can leave two cousins with one chair" {
@@ -44,7 +44,7 @@ test "a case can leave two cousins with one chair" {
   }
 
   expect weighed(7, 0, marks)
-    == "Then Fergus is in 2, and Gideon is in 2. Both can’t be so, and he can’t sit there."
+    == "Then Fergus is in 2, and Gideon is in 2. Both can’t be so, and Hamid can’t sit there."
 }
 
 test "a pass forces the seats that the habit depends on" {
@@ -60,5 +60,5 @@ test "a case says no more than the step needs" {
   marks = marks_with([(4, 8)], [])
   var left = copy marks.seats
   left.strike(8, 0)
-  expect force(supposing(8, 4, marks), left, some_family()) == "Sitting there, he isn’t in 1."
+  expect force(supposing(8, 4, marks), left, some_family()) == "Sitting there, Jun isn’t in 1."
 }

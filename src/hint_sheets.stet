@@ -21,7 +21,7 @@ const nudges_preface = """
 
 const reasons_preface = """
   Read only the step that you need. Each starts from the grids as the steps before it leave them.
-  4→7 is the pass from chair 4 to chair 7. After crossing out, ring any cell that’s the last in its
+  An arrow is a pass from chair to chair. After crossing out, ring any cell that’s the last in its
   row or column.
   """
 
