@@ -9,21 +9,6 @@ from sheet import RED, distance_from, drawings, saved_sheets
 CROWDED = [158, 380, 1106]
 
 
-def faults_in_lettering(sheet):
-    """No words cross the border, or touch other words."""
-    lettering = sorted(((ink.letters(text), text.words) for text in sheet.texts),
-                       key=lambda each: min(corner.imag for corner in each[0]))
-    for at, (outline, words) in enumerate(lettering):
-        if not all(8.5 < corner.real < 201.5 and 8.5 < corner.imag < 288.5 for corner in outline):
-            yield f"{words} crosses the border"
-        bottom = max(corner.imag for corner in outline)
-        for other, other_words in lettering[at + 1:]:
-            if min(corner.imag for corner in other) > bottom:
-                break
-            if ink.touch(outline, other):
-                yield f"{words} touches {other_words}"
-
-
 def faults_on_table(sheet):
     """A label touches no bowl, no arrow and no other label, except that a ringed one is on its own shaft."""
     arrows = sheet.red_arrows()
@@ -50,5 +35,5 @@ for grade, seed in drawings([*range(40), *CROWDED]):
     with saved_sheets(grade, seed) as sheets:
         for kind, sheet in zip(("puzzle", "answer"), sheets):
             faults += [f"{grade} {kind} {seed}: {fault}"
-                       for fault in (*faults_in_lettering(sheet), *faults_on_table(sheet))]
+                       for fault in (*ink.faults_in_lettering(sheet), *faults_on_table(sheet))]
 assert not faults, "\n".join([*faults, f"{len(faults)} faults"])

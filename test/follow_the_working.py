@@ -173,13 +173,14 @@ def check(puzzle, answer, grade):
     return [step.words for step in steps]
 
 
-followed = []
-for grade, seed in drawings(range(40)):
-    with saved_sheets(grade, seed) as (puzzle, answer):
-        followed += check(puzzle, answer, grade)
+if __name__ == "__main__":
+    followed = []
+    for grade, seed in drawings(range(40)):
+        with saved_sheets(grade, seed) as (puzzle, answer):
+            followed += check(puzzle, answer, grade)
 
-# Some wordings are rare, and a change to the generator could leave one out of the usual seeds.
-if not sys.argv[1:]:
-    facts = ["must be in", "can’t be in", "must hold", "can’t hold"]
-    for pattern in [pattern for _, _, pattern in SENTENCES] + facts:
-        assert any(re.search(pattern, words) for words in followed), f"add a seed that says: {pattern}"
+    # Some wordings are rare, and a change to the generator could leave one out of the usual seeds.
+    if not sys.argv[1:]:
+        facts = ["must be in", "can’t be in", "must hold", "can’t hold"]
+        for pattern in [pattern for _, _, pattern in SENTENCES] + facts:
+            assert any(re.search(pattern, words) for words in followed), f"add a seed that says: {pattern}"

@@ -3,7 +3,7 @@ import cmath
 import math
 
 # Helvetica's widths in thousandths of the size, as Chromium measures them in Liberation Sans.
-REGULAR = {222: "ijl’", 278: " ,.:Ift", 333: "r-", 389: "*", 500: "Jcksvxyz", 556: "0123456789Labdeghnopqu–",
+REGULAR = {222: "ijl’", 278: " ,.:;Ift", 333: "r-", 389: "*", 500: "Jcksvxyz", 556: "0123456789?Labdeghnopqu–",
            611: "FTZ", 667: "ABEKPSVXY", 722: "CDHNRUw", 778: "GOQ", 833: "Mm", 944: "W", 1000: "→"}
 BOLD = {278: " ,.Iijl’", 333: ":ft-", 389: "*r", 500: "z", 556: "0123456789Jaceksvxy–", 611: "FLTZbdghnopqu",
         667: "EPSVXY", 722: "ABCDHKNRU", 778: "GOQw", 833: "M", 889: "m", 944: "W", 1000: "→"}
@@ -48,3 +48,18 @@ def touch(a, b):
             if max(across_a) < min(across_b) or max(across_b) < min(across_a):
                 return False
     return True
+
+
+def faults_in_lettering(sheet):
+    """No words cross the border, or touch other words."""
+    lettering = sorted(((letters(text), text.words) for text in sheet.texts),
+                       key=lambda each: min(corner.imag for corner in each[0]))
+    for at, (outline, words) in enumerate(lettering):
+        if not all(8.5 < corner.real < 201.5 and 8.5 < corner.imag < 288.5 for corner in outline):
+            yield f"{words} crosses the border"
+        bottom = max(corner.imag for corner in outline)
+        for other, other_words in lettering[at + 1:]:
+            if min(corner.imag for corner in other) > bottom:
+                break
+            if touch(outline, other):
+                yield f"{words} touches {other_words}"

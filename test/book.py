@@ -1,0 +1,80 @@
+"""Makes books, and reads their pages by what's drawn where."""
+import io
+import os
+import re
+import subprocess
+import sys
+import xml.etree.ElementTree as ElementTree
+from collections import namedtuple
+from pathlib import Path
+
+from sheet import GRADES, SVG, Sheet, read_text
+
+# The pages of each file, as SVG.
+Book = namedtuple("Book", "teaching puzzles hints answers")
+Hint = namedtuple("Hint", "stars number kind where rest")
+Row = namedtuple("Row", "label habit words")
+
+
+class Page(Sheet):
+    """A page with no plan on it."""
+
+    def __init__(self, svg):
+        self.texts = [read_text(element) for element in ElementTree.fromstring(svg).iter(SVG + "text")]
+
+    def title_block(self):
+        return [text.words for text in self.texts_within(0, 273, 170, 297) if text.bold]
+
+    def hints(self):
+        """Each has the lettering between its own number and the next."""
+        texts = self.texts_within(0, 33, 210, 273)
+        starts = [at for at, text in enumerate(texts) if text.anchor == "end"]
+        found = []
+        for start, end in zip(starts, starts[1:] + [None]):
+            number, kind, where, *rest = texts[start:end]
+            stars, digits = re.fullmatch(r"(\**)(\d+)\.", number.words).groups()
+            found.append(Hint(len(stars), int(digits), kind.words, where.words, rest))
+        return found
+
+
+def rows(hint):
+    """A step's reasons. A row begins at each label, and a case's habit is in the smallest lettering."""
+    found = []
+    for text in hint.rest:
+        if text.at[0] < 30:
+            found.append((text.words, [], []))
+        else:
+            found[-1][1 if text.size == 2.65 else 2].append(text.words)
+    return [Row(label, " ".join(habit), " ".join(words)) for label, habit, words in found]
+
+
+def sheet(svg):
+    return Sheet(io.StringIO(svg))
+
+
+def saved_pages(*options):
+    paths = subprocess.check_output([os.environ["PROGRAM"], *map(str, options)], text=True).splitlines()
+    return [re.findall(r"<svg .*?</svg>", Path(path).read_text("utf-8"), re.S) for path in paths]
+
+
+def saved_book(plan, seed, paper="blue"):
+    (teaching, *puzzles), hints, answers = saved_pages("--book", plan, "--seed", seed, "--paper", paper)
+    return Book(teaching, puzzles, hints, answers)
+
+
+def hints_by_puzzle(book):
+    found = []
+    for page in map(Page, book.hints):
+        if page.title_block()[0] == "NUDGES":
+            found.append([])
+        found[-1].append(page)
+    return found
+
+
+def books(seeds):
+    """Books that have each grade of each seed. The script's arguments may give another range of seeds."""
+    chosen = range(*map(int, sys.argv[1:])) if sys.argv[1:] else seeds
+    for start in range(0, len(chosen), 50):
+        some = chosen[start:start + 50]
+        for grade in GRADES:
+            yield [(grade, seed) for seed in some], saved_book(f"{grade}:{len(some)}", some[0])
