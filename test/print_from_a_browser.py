@@ -1,5 +1,5 @@
 #!/usr/bin/env python3
-"""Prints each kind of sheet from Chromium, left to its defaults, and checks that it takes one A4 page."""
+"""Prints each kind of file from Chromium, left to its defaults, and checks that each sheet takes one A4 page."""
 import os
 import re
 import shutil
@@ -10,12 +10,12 @@ from pathlib import Path
 from sheet import same
 
 
-def printed_pages(svg):
+def printed_pages(file):
     """The size of each page, in millimeters."""
-    pdf = svg.with_suffix(".pdf")
+    pdf = file.with_suffix(".pdf")
     # Chromium's sandbox won't start for root, and it only opens our own sheet.
     subprocess.run(["chromium", "--headless", "--no-sandbox", "--disable-gpu", "--user-data-dir=profile",
-                    f"--print-to-pdf={pdf}", svg.as_uri()], check=True, capture_output=True, timeout=120)
+                    f"--print-to-pdf={pdf}", file.as_uri()], check=True, capture_output=True, timeout=120)
     boxes = re.findall(rb"/MediaBox \[0 0 ([\d.]+) ([\d.]+)\]", pdf.read_bytes())
     return [tuple(round(float(points) * 25.4 / 72) for points in box) for box in boxes]
 
@@ -28,3 +28,10 @@ for paper in ("blue", "white"):
     command = [os.environ["PROGRAM"], "--seed", "1", "--paper", paper, "--out", paper]
     paths = subprocess.check_output(command, text=True).splitlines()
     same([printed_pages(Path(path).resolve()) for path in paths], [[(210, 297)]] * 2)
+
+for plan, paper in (("easy:1", "white"), ("easy:17,medium:17,hard:16", "blue")):
+    command = [os.environ["PROGRAM"], "--book", plan, "--seed", "1", "--paper", paper, "--out", paper]
+    for path in map(Path, subprocess.check_output(command, text=True).splitlines()):
+        html = path.read_text("utf-8")
+        assert not re.search(r"<script|<link|src=|href=|@import", html), f"{path} doesn't stand alone"
+        same(printed_pages(path.resolve()), [(210, 297)] * html.count("<svg "))
