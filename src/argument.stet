@@ -69,7 +69,8 @@ fn verdict(case: Supposition, gender: Gender) -> Text {
 // Why this case has no room for the seats that the step crosses out. `left` is what it leaves.
 pub fn force(case: Supposition, left: Grid, family: Family) -> Text {
   lines = telling_lines(case, left)
-  if lines.is_empty() { return by_sitting_there(case, left, family).join(" ") }
+  at_once = by_sitting_there(case, left, family)
+  if lines.is_empty() { return at_once else panic("a step crosses something out") }
   found = case.prospects()
   if not found.is_possible() { return weigh(case, family) }
 
@@ -82,24 +83,24 @@ pub fn force(case: Supposition, left: Grid, family: Family) -> Text {
   }
 
   forced = "{premise(case, family)} {need(case, family)} puts {clauses(facts)}."
-  ([forced] + by_sitting_there(case, left, family)).join(" ")
+  if at_once is some(words) { "{forced} {words}" } else { forced }
 }
 
 // What's ruled out before the habit is even read.
-fn by_sitting_there(case: Supposition, left: Grid, family: Family) -> List<Text> {
+fn by_sitting_there(case: Supposition, left: Grid, family: Family) -> Text? {
   Supposition { cousin, chair, marks, .. } = case
-  subject = "Sitting there, {family.name(cousin)}"
   elsewhere =
     marks.seats.open_columns(cousin).filter(at => at != chair and not left.is_open(cousin, at))
   rivals =
     marks.seats.open_rows(chair).filter(who => who != cousin and not left.is_open(who, chair))
   var found = List<Text>()
-  if not elsewhere.is_empty() { found.push("{subject} isn’t in {chairs(elsewhere, "or")}.") }
+  if not elsewhere.is_empty() { found.push("isn’t in {chairs(elsewhere, "or")}") }
   if not rivals.is_empty() {
-    found.push("{subject} keeps {names(rivals, "and", family)} out of {chair_number(chair)}.")
+    found.push("keeps {names(rivals, "and", family)} out of {chair_number(chair)}")
   }
 
-  found
+  if found.is_empty() { return none }
+  "Sitting in {chair_number(chair)}, {family.name(cousin)} {clauses(found)}."
 }
 
 // For each seat that it takes the habit to rule out, its row or its column: whichever the habit has

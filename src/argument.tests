@@ -60,5 +60,9 @@ test "a case says no more than the step needs" {
   marks = marks_with([(4, 8)], [])
   var left = copy marks.seats
   left.strike(8, 0)
-  expect force(supposing(8, 4, marks), left, some_family()) == "Sitting there, Jun isn’t in 1."
+  expect force(supposing(8, 4, marks), left, some_family()) == "Sitting in 5, Jun isn’t in 1."
+
+  left.strike(0, 4)
+  expect force(supposing(8, 4, marks), left, some_family())
+    == "Sitting in 5, Jun isn’t in 1, and keeps Arlo out of 5."
 }

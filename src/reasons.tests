@@ -13,7 +13,7 @@ test "step 4 of hard 17 tries each sitter of chair 7" {
     "Chair 7 holds Boris, Gideon or Jun. Chair 7 passes to 9.",
     "Boris in 7: Then Arlo is anywhere but 3, 7 or 8, and Emil is anywhere but 3 or 7. "
       + "A pass to 9 needs one of them there and the other further round, which puts Arlo in 9.",
-    "Gideon in 7: Sitting there, Gideon isn’t in 9.",
+    "Gideon in 7: Sitting in 7, Gideon isn’t in 9.",
     "Jun in 7: Then Gideon is anywhere but 3, 7 or 8. A pass to 9 puts Gideon in 1.",
     "Whichever it is, Gideon can’t be in 9.",
   ]
