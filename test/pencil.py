@@ -57,18 +57,22 @@ class Pencil:
             while beaten := {other for cell in last_in_line(grid) for other in rivals(grid, cell)}:
                 grid -= beaten
 
-    def ways(self, name, chair, placed=None):
-        """Each way for this cousin to sit here: the seats that it takes, and the passes that it allows."""
+    def readings(self, name, chair, placed=None):
+        """Each way to read this cousin's habit from here: the seats that it takes, and where it points."""
         placed = placed or {name: chair}
         who = Supposed({at: other for other, at in placed.items()})
         try:
             [to] = self.habits[name](chair, who, Supposed(placed))
         except Unknown as unknown:
-            return [way for other, at in self.seats
+            return [reading for other, at in self.seats
                     if unknown.args[0] in (other, at) and other not in placed and at not in who
-                    for way in self.ways(name, chair, {**placed, other: at})]
-        allowed = {(chair, to), (chair, ATE)} & self.passes
-        return [(placed, allowed)] if allowed and to != chair else []
+                    for reading in self.readings(name, chair, {**placed, other: at})]
+        return [(placed, to)]
+
+    def ways(self, name, chair):
+        """Each way for this cousin to sit here: the seats that it takes, and the passes that it allows."""
+        return [(placed, allowed) for placed, to in self.readings(name, chair)
+                if to != chair and (allowed := {(chair, to), (chair, ATE)} & self.passes)]
 
     def unmatched(self, chair):
         """The chair's sitters who could make none of its passes, and the passes that none could make."""
