@@ -1,5 +1,5 @@
 #!/usr/bin/env python3
-"""Checks that the sheets land in whatever folder is named, however it's reached.
+"""Checks that sheets and books land in whatever folder is named, however it's reached.
 
 The limits in package.stet only judge links on a real disk, so this runs the built program.
 """
@@ -7,7 +7,9 @@ import os
 import subprocess
 from pathlib import Path
 
-NAMES = ["dumpling-easy-1.svg", "dumpling-easy-1-answer.svg"]
+# The options for each job, and the files that it saves.
+JOBS = [([], ["dumpling-easy-1.svg", "dumpling-easy-1-answer.svg"]),
+        (["--book", "easy:1"], [f"dumpling-book-1{part}.html" for part in ("", "-hints", "-answers")])]
 
 # The ways to reach a folder from home/. None leaves the option out.
 FOLDERS = [".", "..", "plain", "../shelf", "near", "far", "absolute", "chain", "plain/far", "../doorway"]
@@ -28,17 +30,18 @@ def files_under(top):
     return {Path(folder, name) for folder, _, names in os.walk(top) for name in names}
 
 
-def saves_there(top, out):
-    """Both sheets are saved there and nothing is saved elsewhere, and the printed paths lead to them."""
+def saves_there(top, out, job, names):
+    """All the files are saved there and nothing is saved elsewhere, and the printed paths lead to them."""
     lay_out(top)
     home = top / "home"
     option = ["--out", out.format(home=home)] if out else []
-    run = subprocess.run([os.environ["PROGRAM"], "--seed", "1", *option], cwd=home,
+    run = subprocess.run([os.environ["PROGRAM"], "--seed", "1", *job, *option], cwd=home,
                          capture_output=True, text=True)
-    expected = [home.joinpath(*option[1:], name).resolve() for name in NAMES]
+    expected = [home.joinpath(*option[1:], name).resolve() for name in names]
     printed = [(home / line).resolve() for line in run.stdout.splitlines()]
     return (run.returncode, run.stderr, printed, files_under(top)) == (0, "", expected, set(expected))
 
 
-failed = [out for case, out in enumerate(OUTS) if not saves_there(Path(str(case)).resolve(), out)]
-assert not failed, f"{len(failed)} of {len(OUTS)} folders didn't get their sheets: {failed}"
+cases = [(out, *job) for out in OUTS for job in JOBS]
+failed = [case[:2] for number, case in enumerate(cases) if not saves_there(Path(str(number)).resolve(), *case)]
+assert not failed, f"{len(failed)} of {len(cases)} runs didn't save to their folders: {failed}"
