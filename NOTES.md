@@ -1,9 +1,9 @@
 # Notes
 
 ## Open questions
-- The reasons may say "nothing that a later step finds", and yet must leave out no open case. In a
-  hard step, a case that's still open on the grids can turn out to be impossible. Its line says why,
-  though its cell isn't crossed out until later.
+- The reasons may say "nothing that a later step finds", and yet each open case says what it would
+  force. One of those cases is the true one, so what it supposes may be found later. I took the
+  ticket's own example to allow that: a step only asserts what it crosses out and settles.
 
 ## What must always hold
 1. Exactly one seating fits what's printed on the puzzle sheet, and it's the one on the answer.
@@ -41,3 +41,5 @@
 - The teaching page follows `--paper`, and has no grade or drawing number. The cousins in its
   examples are in no puzzle.
 - On the teaching page and the hints, even the title block's small print is as large as the habits.
+- A nudge ends with a question, which is the same for every step of its kind.
+- A step that pairs two cousins or two chairs weighs no habit, so its reasons have no line for each.
