@@ -9,8 +9,9 @@ Build it with `stet build`, and then:
     tmp/main                                       # a new easy puzzle, in this folder
     tmp/main --grade hard --seed 12 --out puzzles  # the same puzzle every time
     tmp/main --grade medium --paper white          # saves ink
+    tmp/main --book easy:3,medium:2,hard:1         # six puzzles, with hints
 
-Each run saves two A4 sheets and prints their paths: `dumpling-GRADE-SEED.svg`, and
+For one puzzle, it saves two A4 sheets and prints their paths: `dumpling-GRADE-SEED.svg`, and
 `dumpling-GRADE-SEED-answer.svg`, which also has a worked solution. Print them from a browser. It
 exits with 2 for a wrong option, and with 1 if it can't save.
 
@@ -19,6 +20,17 @@ exits with 2 for a wrong option, and with 1 if it can't save.
 | easy | 4 arrows, 2 names | Follow a seated cousin's habit, see whose habit fits an arrow, or rule out a pass that would leave someone out. |
 | medium | 4 arrows, 1 name | Weigh habits against the passes still open where no arrow is drawn, or see that two cousins share two chairs. |
 | hard | 3 arrows, 1 name | Find what holds for each of a chair's two or three possible sitters, or a cousin's two or three possible chairs. |
+
+## Books
+`--book` takes the place of `--grade`, and makes up to 50 puzzles in the order given. The first
+drawing number is the seed, and each next is one more. It saves three files and prints their paths.
+Each prints from a browser in one job.
+
+| File | Its pages |
+|-|-|
+| `dumpling-book-SEED.html` | One that teaches the grids and the deductions, and then the puzzles. |
+| `dumpling-book-SEED-hints.html` | For each puzzle, a page of nudges, which say what to try and where. Then the reasons, which argue each step in full. The steps are numbered as on the answer. |
+| `dumpling-book-SEED-answers.html` | The answer sheets. |
 
 ## How sure it is
 **Proved**
@@ -33,6 +45,12 @@ exits with 2 for a wrong option, and with 1 if it can't save.
 - The steps of a worked solution cross out nothing true either, and end at the answer. None names a
   deduction that's harder than the puzzle's grade.
 - A hard deduction never goes through more than three sitters or chairs.
+- A book's plan has 1 to 50 puzzles. They're numbered up from the seed, and numbering fails just when
+  it would pass the largest seed. Reading the plan from its text is only tested.
+- The list of cases for a chair or a cousin, which the reasons are written from, has every cell
+  that's still open there and no other. If a case is what really happened, nothing that's worked out
+  from it is false. Choosing the list for a step, and putting it into words, are only tested.
+- Each kind of deduction is taught with the grade that puzzles are graded by.
 
 The proofs are about the puzzle as the program holds it, and stop before anything is worded or drawn.
 They don't show that a run finishes, or that a deduction finds all that it could. That each step of a
@@ -46,11 +64,12 @@ worked solution follows from the one before, by the deduction that it names, is 
 **Only tested**
 - That a puzzle is found for every seed. A thousand of each grade took under 0.3 s apiece.
 - That the puzzle's marginal notes have no names, figures or directions, and that the lettering fits.
-- That Chromium prints each sheet on one A4 page. No other browser has been tried.
-- That the sheets land in the named folder, even if it's reached through a link.
-- That the sheets show the puzzle and its answer faithfully, and that the program's deductions are
-  the ones in the table above. These scripts in test/ read the saved SVG, and share no code with the
-  program. They need python3.
+- That Chromium prints each sheet on one A4 page, alone or in a book of 50. No other browser has been
+  tried.
+- That sheets and books land in the named folder, even if it's reached through a link.
+- That the sheets show the puzzle and its answer faithfully, that the hints are true and a nudge
+  gives nothing away, and that the program's deductions are the ones in the table above. These
+  scripts in test/ read the saved files, and share no code with the program. They need python3.
 
 | Script | Seeds of each grade | What it checks |
 |-|-|-|
@@ -59,6 +78,10 @@ worked solution follows from the one before, by the deduction that it names, is 
 | check_the_lettering.py | 43 | No words touch each other or the border. A label on the table touches no bowl or red arrow, except that a pass's number sits on its own arrow. |
 | grade_from_sheet.py | 20 | A second pencil solver finds the same answer and grade, and is stuck with 30 cells or more at the easier ones. |
 | follow_the_working.py | 40 | Each step's words follow from the reader's grids for the reason given, its stars and gains are right, and the last leaves the answer. |
+| check_the_book.py | 20 | The hints have the answer's steps, numbers and stars, and no step is split. A nudge has a taught name, and chairs or cousins but not both. The new pages' words are no smaller than the habits, and touch neither each other nor the border. In a book of 50, each puzzle and answer is as it's drawn alone. |
+| follow_the_reasons.py | 40 | Each sentence of the reasons is true of the reader's grids, and each open case has its line. A step crosses out just what its words rule out, and leaves the grids as the answer's step does. |
+
+The teaching page's examples were checked only by reading them.
 
 To try other seeds, such as 100 to 199, run one in an empty folder with the built program's path in
 PROGRAM, and the arguments `100 200`.
@@ -66,4 +89,5 @@ PROGRAM, and the arguments `100 200`.
 ## The code
 The rules are in src/seating, habit, puzzle and uniqueness. The pencil solver is grid, marks,
 prospects, deduction, working and explain, and story has the terms for its proofs. Puzzles are made
-by family, draft and incident. The rest draws the sheets.
+by family, draft and incident. A book is planned by contents and put together by book, and its hints
+are worded by kind, nudge, supposition, argument and reasons. The rest draws and binds the sheets.
