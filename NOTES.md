@@ -1,9 +1,9 @@
 # Notes
 
 ## Open questions
-- The reasons may say "nothing that a later step finds", and yet each open case says what it would
-  force. One of those cases is the true one, so what it supposes may be found later. I took the
-  ticket's own example to allow that: a step only asserts what it crosses out and settles.
+- Should twins be let in? Two cousins of one age are refused for now. Every puzzle has a habit that
+  picks the younger or the elder of two, which couldn't be read for them, and the list is in any
+  order, so it doesn't say who was born first. Giving one of them an extra year gets round it.
 
 ## What must always hold
 1. Exactly one seating fits what's printed on the puzzle sheet, and it's the one on the answer.
@@ -18,6 +18,11 @@
 8. Every line of the reasons is true, follows from the sheet and the earlier steps, and leaves out
    no open case.
 9. No nudge states a seat, a pass or who ate it.
+10. With my cousins, a puzzle has the same seating, route and steps as without them, cousin for
+    cousin.
+11. With my cousins, the names and ages on every puzzle, hint and answer are mine, and no lettering
+    overlaps or leaves its space.
+12. Without `--cousins`, every file is as it was before there was such an option.
 
 ## Other rules
 - A habit of passing beside a brother or sister is printed with that cousin's name and a side.
@@ -29,7 +34,8 @@
 - The eater's name is never printed on the puzzle's plan.
 - Every puzzle has someone who counts seats, someone who picks a neighbor by age, and someone who
   passes beside a brother or sister. No two cousins have the same habit.
-- Initials run from A to J, without I, from the eldest to the youngest. No two ages are the same.
+- The made-up cousins' initials run from A to J, without I, from the eldest to the youngest. No two
+  ages are the same.
 - In a medium or hard puzzle, the easier deductions get stuck with at least 30 cells of the grids
   still to be crossed out.
 - A seed is any number from 0 to 2^64 - 1. It gives an unrelated puzzle at each grade, and the same
@@ -39,7 +45,19 @@
 - A book's plan has no spaces, signs or empty parts, and its grades are in lower case.
 - A book's answers are saved first, then its hints, and then its puzzles.
 - The teaching page follows `--paper`, and has no grade or drawing number. The cousins in its
-  examples are in no puzzle.
+  examples are another family, even if one of mine has the same name.
 - On the teaching page and the hints, even the title block's small print is as large as the habits.
 - A nudge ends with a question, which is the same for every step of its kind.
 - A step that pairs two cousins or two chairs weighs no habit, so its reasons have no line for each.
+- In the reasons, a case may say what it would force, even if a later step finds that it's so.
+- A list of cousins has no spaces or signs, and `he` and `she` are in lower case.
+- Two of my cousins can't have one name, even in different cases, since a habit that named one would
+  read two ways. An accent makes a different name.
+- Latin-1's letters are À to ÿ, with Æ, Ð, Ø, Þ and ß. An accent that's typed as a character of its
+  own isn't a letter.
+- A name keeps its small first letter even at the start of a sentence.
+- Where an answer lists cousins by initial, one of mine is named in full if the initial is a small
+  letter, an I, or another cousin's too. Case and accents don't tell initials apart.
+- The marginal note that there's no cousin I gives way to another if one of mine has that initial.
+- On a puzzle or an answer, a name or a habit that's too wide for its space is lettered smaller. The
+  hints make room instead, and are never smaller than an ordinary habit.
