@@ -23,7 +23,7 @@ pub fn draw(incident: Incident, paper: Paper) -> Html {
   var canvas = Canvas(paper)
   frame.draw_frame(edit canvas, :answer, seed, grade, verdict(incident, route[last_turn], refused))
   section.draw_section(edit canvas, :answer, seed)
-  margin.draw_notes(edit canvas, :answer, seed)
+  margin.draw_notes(edit canvas, :answer, seed, family)
   plan.draw_table(edit canvas)
   plan.draw_route(edit canvas, route, refused)
   for chair, cousin in verified.answer { plan.write_name(edit canvas, chair, family.name(cousin)) }

@@ -22,7 +22,7 @@ pub fn weigh(case: Supposition, family: Family) -> Text {
   }
 
   points = "{name}’s habit points at {some_chairs(aims, "", "any chair but ")}"
-  words = "{sentence(points + objections(case, aims, gender))} {verdict(case, gender)}"
+  words = "{points}{objections(case, aims, gender)}. {verdict(case, gender)}"
 
   // Who sits where is beside the point if the habit could still go either way by age.
   needs_premise = not named(case).is_empty() or compared(case).size > aims.size
@@ -161,7 +161,10 @@ fn premise(case: Supposition, family: Family) -> Text {
       + compared(case)
         .map(chair => "chair {chair_number(chair)} holds {sitters(seats, chair, family)}")
   )
-  sentence(if seats == case.marks.seats { facts } else { "then {facts}" })
+  if seats != case.marks.seats { return "Then {facts}." }
+
+  // A name is printed as it was typed, even at the start of a sentence.
+  if named(case).is_empty() { sentence(facts) } else { "{facts}." }
 }
 
 // The cousins that the habit names.

@@ -1,4 +1,5 @@
 import random
+import ./cousins { Cousins }
 import ./examples { dinner_habits, marks_with }
 import ./marks { Marks }
 
@@ -65,4 +66,12 @@ test "a case says no more than the step needs" {
   left.strike(0, 4)
   expect force(supposing(8, 4, marks), left, some_family())
     == "Sitting in 5, Jun isn’t in 1, and keeps Arlo out of 5."
+}
+
+test "a sentence that begins with a name has it as typed" {
+  (first, other) = each(("Émile", "Åsa"), ("bell", "chair"))
+  list = "Al:he:9,Bo:he:8,Cy:he:7,{other}:she:6,Ed:he:5,Fi:she:4,Gil:he:3,Hal:he:2,{first}:he:1"
+  family = some_family().recast(Cousins.read(list))
+  expect weigh(supposing(8, 4, marks_with([(4, 8)], [4])), family)
+    == "{other} is anywhere but 5. {first}’s habit points at any chair but 5. So he could pass to 9."
 }

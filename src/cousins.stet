@@ -32,10 +32,11 @@ pub Mistake is Shown {
       :wrong_shape(entry) => "{entry} needs a name, he or she, and an age, as in Tom:he:9"
       :wrong_name(name) =>
         "the name {name} has to be 2 to 9 letters, from A to Z or the accented letters of Latin-1"
-      :wrong_pronoun(name) => "{name} has to be followed by he or she"
+      :wrong_pronoun(name) => "the name {name} has to be followed by he or she"
       :wrong_age(name) => "the age of {name} has to be a whole number from 1 to 99"
       :same_name(name) => "two people are named {name}, and a habit has to tell them apart"
-      :same_age(a, b) => "{a} and {b} are the same age, and a habit has to tell who is younger"
+      :same_age(a, b) =>
+        "the ages of {a} and {b} are the same, and a habit has to tell who is younger"
     }
   }
 }

@@ -1,4 +1,7 @@
 // A dinner that was worked out by hand, for several modules' tests.
+import random
+import ./cousins { Cousins }
+import ./family { Family }
 import ./marks { Marks }
 import ./puzzle { Arrow, Habits, Placement, Puzzle }
 import ./seating { Seating }
@@ -29,4 +32,11 @@ pub fn dinner(passes: [(Int, Int)], named_chairs: [Int]) -> Puzzle {
 
 pub fn marks_with(passes: [(Int, Int)], named_chairs: [Int]) -> Marks {
   Marks.given(dinner(passes, named_chairs)).settled()
+}
+
+// Nine cousins with these names, eldest first.
+pub fn family_named(names: Str) -> Family {
+  var rng = random.new(1)
+  entries = List.filled_by(9, at => "{names.words().list()[at]}:she:{99 - at}")
+  Family.draw(edit rng).recast(Cousins.read(entries.join(",")))
 }

@@ -158,10 +158,10 @@ pub fn names(lines: [Line], conjunction: Str, family: Family) -> Text {
   listed(lines.map(one => "{family.name(one)}"), conjunction)
 }
 
-// Named briefly, three or more cousins go by their initials.
+// Named briefly, three or more cousins go by their initials, where those are clear.
 fn cousins(lines: [Line], conjunction: Str, family: Family, naming: Naming = :briefly) -> Text {
   if lines.size < 3 or naming == :in_full { return names(lines, conjunction, family) }
-  listed(lines.map(one => "{family.initial(one)}"), conjunction)
+  listed(lines.map(one => "{family.short_name(one)}"), conjunction)
 }
 
 pub fn listed(items: [Text], conjunction: Str) -> Text {

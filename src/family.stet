@@ -1,5 +1,7 @@
 // The cousins' names, ages and households, and their habits in words.
 import random { Rng }
+import unicode
+import ./cousins { Cousins, Guest }
 import ./habit { Habit }
 import ./seating { Chair, Cousin, Side }
 
@@ -53,9 +55,41 @@ pub fn Family.draw(edit rng: Rng) -> Family {
   Family { people }
 }
 
+// The user's cousins take the places of these, eldest for eldest.
+pub fn Family.recast(self, cousins: Cousins) -> Family {
+  claim result.people.size == 9 and every at in 0..9 {
+    result.people[at].name == cousins.guests[at].name
+      and result.people[at].gender == cousins.guests[at].gender
+      and result.people[at].age == cousins.guests[at].age
+      and result.people[at].household == @people[at].household
+  }
+
+  Family {
+    people: List.filled_by(cousins.guests.size, cousin => {
+      Guest { name, gender, age } = cousins.guests[cousin]
+      Person { name, gender, age, household: @people[cousin].household }
+    }),
+  }
+}
+
 pub fn Family.name(self, cousin: Cousin) -> Str { @people[cousin].name }
 
-pub fn Family.initial(self, cousin: Cousin) -> Str { @name(cousin).first_bytes(1) }
+pub fn Family.initial(self, cousin: Cousin) -> Str { unicode.first_graphemes(@name(cousin), 1) }
+
+// As it's taken at a glance: a capital, with no accent.
+fn plain_initial(name: Str) -> Char { unicode.upper_char(unicode.nfd(name).char_list()[0]) }
+
+pub fn Family.count_initial(self, letter: Char) -> Int {
+  @people.count(person => plain_initial(person.name) == letter)
+}
+
+// The initial, unless that could be taken for another cousin's, for a figure or for a word.
+pub fn Family.short_name(self, cousin: Cousin) -> Str {
+  name = @name(cousin)
+  letter = plain_initial(name)
+  is_clear = unicode.is_upper(name.char_list()[0]) and letter != 'I' and @count_initial(letter) == 1
+  if is_clear { @initial(cousin) } else { name }
+}
 
 pub fn Family.are_siblings(self, a: Cousin, b: Cousin) -> Bool {
   a != b and @people[a].household == @people[b].household

@@ -1,3 +1,5 @@
+import ./examples { family_named }
+
 fn person(name: Str, gender: Gender, household: Int) -> Person {
   Person { name, gender, age: 20, household }
 }
@@ -34,4 +36,20 @@ test "each kind of habit, in words" {
     == "Looks clockwise from her own chair, and passes to whichever of Bao and Cleo comes first."
   expect family.describe(0, :midway(1, 2))
     == "Passes to whoever sits as many seats from Bao as from Cleo."
+}
+
+fn short_names(family: Family) -> Text {
+  List.filled_by(9, cousin => "{family.short_name(cousin)}").join(" ")
+}
+
+test "the made-up cousins all go by their initials" (seed: u64) {
+  var rng = random.new(seed)
+  expect short_names(Family.draw(edit rng)) == "A B C D E F G H J"
+}
+
+test "a cousin is named in full if the initial is shared, small or an I" {
+  expect short_names(family_named("Émile Mina McKenna Øyvind Isla lou Tom Zoë Åsa"))
+    == "É Mina McKenna Ø Isla lou T Z Å"
+  expect short_names(family_named("Émile Eva Tom tim Íde ßo Al Alex Bo"))
+    == "Émile Eva Tom tim Íde ßo Al Alex B"
 }

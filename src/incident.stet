@@ -1,5 +1,6 @@
 // Revises drafts until one can be solved by deductions of just the right grade.
 import random { Rng }
+import ./cousins { Cousins }
 import ./deduction { Deduction, Grade, deduce, deductions_up_to, grade_of }
 import ./draft { Draft }
 import ./family { Family }
@@ -64,6 +65,15 @@ pub fn generate(seed: u64, grade: Grade) -> Incident {
     proof solved_marks_are_the_answer(marks, verified.puzzle, verified.answer)
     return Incident { seed, grade, family, verified }
   }
+}
+
+// The same puzzle, with the user's cousins at the table if any were given.
+pub fn Incident.attended_by(self, cousins: Cousins?) -> Incident {
+  claim identical(result, Incident { ..self, family: result.family })
+  claim result.family == if cousins is some(own) { @family.recast(own) } else { @family }
+
+  own = cousins else return self
+  Incident { ..self, family: @family.recast(own) }
 }
 
 // Draws a draft, and keeps each revision that's no worse, until there's nothing wrong with it.

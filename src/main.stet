@@ -5,6 +5,7 @@ import ./binding { svg_file }
 import ./book { Book }
 import ./canvas { Paper }
 import ./contents { Contents }
+import ./cousins { Cousins }
 import ./deduction { Grade }
 import ./incident { generate }
 import ./puzzle_sheet
@@ -13,6 +14,7 @@ import ./puzzle_sheet
 data Options {
   grade: Grade?,         // how hard the puzzle is; easy if left out
   book: Contents?,       // make a book with hints, as HTML: easy:3,medium:2,hard:1
+  cousins: Text?,        // your own nine, as name, he or she, and age: Tom:he:9,Zoë:she:12,...
   seed: u64?,            // the drawing number, which repeats a puzzle; random if left out
   paper: Paper = :blue,  // white saves ink
   out: cli.File?,        // the folder to write in; the current one if left out
@@ -21,6 +23,7 @@ data Options {
 Options is cli.Cli {
   grade as "-g --grade",
   book as "--book PLAN",
+  cousins as "--cousins LIST",
   seed as "-s --seed",
   paper as "--paper",
   out as "-o --out DIR"
@@ -32,14 +35,19 @@ const random_seeds = 1_000_000
 fn run(options: Options) {
   seed = options.seed else u64(Random.below(random_seeds))
   folder: Path = options.out?.path() else "."
+  cousins = options.cousins.map(list => read_cousins(list))
   match options.book {
-    some(contents) => save_book(contents, seed, options.paper, folder)
-    none => save_sheets(options.grade else :easy, seed, options.paper, folder)
+    some(contents) => save_book(contents, seed, cousins, options.paper, folder)
+    none => save_sheets(options.grade else :easy, seed, cousins, options.paper, folder)
   }
 }
 
-fn save_sheets(grade: Grade, seed: u64, paper: Paper, folder: Path) {
-  made = generate(seed, grade)
+fn read_cousins(list: Str) -> Cousins {
+  Cousins.read(list) catch mistake { fail cli.invalid("no-you-have-it", "--cousins: {mistake}") }
+}
+
+fn save_sheets(grade: Grade, seed: u64, cousins: Cousins?, paper: Paper, folder: Path) {
+  made = generate(seed, grade).attended_by(cousins)
   puzzle = puzzle_sheet.draw(made.verified.puzzle, made.family, seed, made.grade, paper)
   answer = answer_sheet.draw(made, paper)
 
@@ -54,13 +62,13 @@ fn save_sheets(grade: Grade, seed: u64, paper: Paper, folder: Path) {
   Console.print("{answer_path}")
 }
 
-fn save_book(contents: Contents, seed: u64, paper: Paper, folder: Path) {
+fn save_book(contents: Contents, seed: u64, cousins: Cousins?, paper: Paper, folder: Path) {
   drawings = contents.drawings(seed) else fail cli.invalid(
     "no-you-have-it",
     "the book's last drawing number is past the largest seed",
   )
 
-  book = Book.draw(drawings, paper)
+  book = Book.draw(drawings, cousins, paper)
   name = "dumpling-book-{seed}"
   puzzles_path: Path = "{folder}/{name}.html"
   hints_path: Path = "{folder}/{name}-hints.html"

@@ -182,3 +182,83 @@ test "a book's puzzles aren't left without its other files" with scenarios {
     expect read_file("dumpling-book-1.html") is none
   })
 }
+
+const ours = "Priya:she:41,Tom:he:9,Zoë:she:12,Alexander:he:38,Mina:she:15,Rafael:he:22,Wen:she:30,"
+  + "Oscar:he:7,Charlotte:she:19"
+
+// All the lettering of a saved file, in the order in which it's drawn.
+fn lettering(path: Str) -> Text {
+  lines = saved(path).lines()
+  lines.filter_map(line => "{try (try line.strip_suffix("</text>")).cut('>').1}").join(" ")
+}
+
+test "my cousins take the made-up ones' places in hard 17" with scenarios {
+  with_tool(() => {
+    expect run_command("--cousins {ours} --grade hard --seed 17")
+      == printing(["./dumpling-hard-17.svg", "./dumpling-hard-17-answer.svg"])
+
+    puzzle = lettering("dumpling-hard-17.svg")
+    expect puzzle.contains("Rafael GENERAL NOTES") and puzzle.contains("habit of refusal Priya 41 ")
+    expect puzzle.contains(
+      "Charlotte 19 Passes to whoever sits beside her brother Tom, on Tom’s left."
+    )
+
+    answer = lettering("dumpling-hard-17-answer.svg")
+    expect answer.contains("Priya ate it, in chair 6.") and answer.contains("Rafael chair 3")
+    expect answer.contains("this left her no choice.")
+  })
+}
+
+test "my cousins may be of any age, on the paper and in the folder named" with scenarios {
+  list = "Émile:he:99,Bo:he:1,Gwendolyn:she:64,McKenna:she:33,Nuño:he:10,Fatima:she:27,Søren:he:58,"
+    + "Yuki:she:4,Hal:he:45"
+  with_tool(() => {
+    expect run_command("--cousins {list} -s 5 --paper white -o dinner")
+      == printing(["dinner/dumpling-easy-5.svg", "dinner/dumpling-easy-5-answer.svg"])
+
+    puzzle = lettering("dinner/dumpling-easy-5.svg")
+    expect puzzle.contains("Émile 99 ") and puzzle.contains("Bo 1 ")
+  })
+}
+
+test "a book has my cousins on the sheets and the hints, and its usual first page" with scenarios {
+  with_tool(() => {
+    expect run_command("--book easy:1,medium:1,hard:1 --cousins {ours} --seed 15")
+      == printing(book_paths("./dumpling-book-15"))
+    expect run_command("--book easy:1 --seed 1").exit_code == 0
+
+    var puzzles = List.filled(1, pages("dumpling-book-1.html")[0]), answers = List<Text>()
+    for index, grade in ["easy", "medium", "hard"] {
+      expect run_command("--cousins {ours} -g {grade} -s {15 + index}").exit_code == 0
+      puzzles += pages("dumpling-{grade}-{15 + index}.svg")
+      answers += pages("dumpling-{grade}-{15 + index}-answer.svg")
+    }
+
+    expect pages("dumpling-book-15.html") == puzzles
+    expect pages("dumpling-book-15-answers.html") == answers
+    expect lettering("dumpling-book-15-hints.html")
+      .contains("Chair 7 holds Alexander, Zoë or Oscar.")
+  })
+}
+
+test "a list that can't be used exits with 2, says why and saves nothing" with scenarios {
+  letters = "has to be 2 to 9 letters, from A to Z or the accented letters of Latin-1"
+  book = each("", " --book easy:2")
+  (right, wrong, message) = each(
+    (",Charlotte:she:19", "", "there have to be nine people, and the list has 8"),
+    ("Tom:he:9", "Tom:he", `"Tom:he" needs a name, he or she, and an age, as in Tom:he:9`),
+    ("Alexander", "Alexandros", "the name Alexandros {letters}"),
+    ("Tom", "T0m", "the name T0m {letters}"),
+    ("Tom:he", "Tom:it", "the name Tom has to be followed by he or she"),
+    (":41", ":100", "the age of Priya has to be a whole number from 1 to 99"),
+    (":41", ":9", "the ages of Priya and Tom are the same, and a habit has to tell who is younger"),
+    ("Priya", "Tom", "two people are named Tom, and a habit has to tell them apart"),
+  )
+  with_tool(() => {
+    result = run_command("--cousins {ours.replace(right, wrong)} --seed 1{book}")
+    expect result.exit_code == 2 and result.stdout == ""
+    expect result.stderr == "no-you-have-it: --cousins: {message} (see --help)\n"
+    for path in book_paths("dumpling-book-1") { expect read_file(path) is none }
+    for part in ["", "-answer"] { expect read_file("dumpling-easy-1{part}.svg") is none }
+  })
+}

@@ -2,13 +2,19 @@
 // that nobody takes one for a clue.
 import random
 import ./canvas { Canvas, Point, Style }
+import ./family { Family }
 import ./frame { Sheet }
+
+const no_cousin_i = "There is no cousin I. It would be taken for a figure, and it seemed immodest."
+
+// This takes its place in a family that has one.
+const spare_note = "Any resemblance to actual cousins is intended."
 
 const puzzle_notes = [
   "The draftsman was not offered any.",
   "All nine stated that they were full. This has not been verified.",
   "Teapot omitted for clarity.",
-  "There is no cousin I. It would be taken for a figure, and it seemed immodest.",
+  no_cousin_i,
   "Chairs are drawn pushed in. They were not.",
   "Dumpling shown warm. Allow for cooling at each pass.",
   "Cutting it into nine was proposed, and thought rude.",
@@ -55,7 +61,7 @@ table Corner  | start: Point                 | width: F64 {
   lower_right | Point { x: 105.0, y: 151.0 } | 31.0
 }
 
-pub fn draw_notes(edit canvas: Canvas, sheet: Sheet, seed: u64) {
+pub fn draw_notes(edit canvas: Canvas, sheet: Sheet, seed: u64, family: Family) {
   var rng = random.stream(seed, sheet.number)
   notes = match sheet {
     :puzzle => rng.sample(puzzle_notes, Corner.all.size)
@@ -63,6 +69,8 @@ pub fn draw_notes(edit canvas: Canvas, sheet: Sheet, seed: u64) {
   }
 
   for index, corner in Corner.all {
-    _ = canvas.paragraph(corner.start, corner.width, notes[index], style)
+    is_untrue = notes[index] == no_cousin_i and family.count_initial('I') > 0
+    note = if is_untrue { spare_note } else { notes[index] }
+    _ = canvas.paragraph(corner.start, corner.width, note, style)
   }
 }

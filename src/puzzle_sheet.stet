@@ -29,7 +29,7 @@ pub fn draw(puzzle: Puzzle, family: Family, seed: u64, grade: Grade, paper: Pape
   var canvas = Canvas(paper)
   frame.draw_frame(edit canvas, :puzzle, seed, grade, preface)
   section.draw_section(edit canvas, :puzzle, seed)
-  margin.draw_notes(edit canvas, :puzzle, seed)
+  margin.draw_notes(edit canvas, :puzzle, seed, family)
   plan.draw_table(edit canvas)
   plan.draw_measured_arrows(edit canvas, puzzle.arrows)
   for given in puzzle.seated {
