@@ -49,7 +49,7 @@ fn draw_route_list(edit canvas: Canvas, incident: Incident, route: Route) {
     style = Style { size: 3.0, tone: if turn == last_turn { :accent } else { :ink } }
     name = incident.family.name(incident.verified.answer[chair])
     canvas.text(start, ordinal(turn), style)
-    canvas.text(start.moved(8.0, 0.0), name, Style { ..style, face: :bold })
+    canvas.text(start.moved(8.0, 0.0), name, style.for_name(name, room: 18.0))
     canvas.text(start.moved(27.0, 0.0), "chair {chair_number(chair)}", style)
     canvas.text(
       start.moved(58.0, 0.0),

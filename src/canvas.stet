@@ -1,7 +1,7 @@
 // A drawing board that makes an A4 SVG. Lengths are in millimeters, and angles are in degrees
 // clockwise from the top.
 import markup
-import ./lettering { typefaces, wrap }
+import ./lettering { bold_width, typefaces, wrap }
 
 pub data Point { x: F64, y: F64 }
 
@@ -58,6 +58,11 @@ pub data Style {
 }
 
 pub fn Style.line_height(self) -> F64 { @size * 1.25 }
+
+// The style in bold, made smaller if the name would be wider than `room`.
+pub fn Style.for_name(self, name: Str, room: F64) -> Style {
+  Style { ..self, face: :bold, size: min(@size, room / bold_width(name, 1.0)) }
+}
 
 pub type Canvas { paper: Paper, parts: List<Html> = [] }
 

@@ -14,9 +14,10 @@ pub const row_height = 7.0
 pub const cell_width = 4.7
 const grid_width = cell_width * F64(table_size)
 
+const name_style = Style { size: 3.3 }
+const name_room = 17.9
 const habit_left = 36.5
 const habit_width = 69.0
-const habit_style = Style { size: habit_size }
 const seats_left = 107.0
 const passes_left = right_edge - grid_width
 
@@ -60,13 +61,13 @@ fn draw_cousins(edit canvas: Canvas, puzzle: Puzzle, family: Family) {
   for cousin, person in family.people {
     baseline = y_of(cousin) + 4.6
     canvas.line(at(left_edge, y_of(cousin)), at(seats_left, y_of(cousin)), :fine)
-    canvas.text(at(left_edge, baseline), person.name, Style { size: 3.3, face: :bold })
+    canvas.text(at(left_edge, baseline), person.name, name_style.for_name(person.name, name_room))
     canvas.text(at(habit_left - 2.5, baseline), "{person.age}", Style { size: 2.8, anchor: :end })
 
-    lines = habit_lines(family.describe(cousin, puzzle.habits[cousin]))
+    (lines, size) = fit_habit(family.describe(cousin, puzzle.habits[cousin]))
     first_baseline = baseline - if lines.size > 1 { 1.65 } else { 0.1 }
     for index, line in lines {
-      canvas.text(at(habit_left, first_baseline + 3.0 * F64(index)), line, habit_style)
+      canvas.text(at(habit_left, first_baseline + 3.0 * F64(index)), line, Style { size })
     }
   }
 
@@ -74,11 +75,21 @@ fn draw_cousins(edit canvas: Canvas, puzzle: Puzzle, family: Family) {
   canvas.line(at(left_edge, bottom), at(seats_left, bottom), :fine)
 }
 
+// A row has room for two lines, so a habit with two wide names in it is lettered smaller.
+fn fit_habit(words: Str) -> (List<Text>, F64) {
+  var size = habit_size
+  loop {
+    lines = habit_lines(words, size)
+    if lines.size <= 2 { return (lines, size) }
+    size *= 0.98
+  }
+}
+
 // A habit that needs two lines is broken near its middle, so that no word is left on its own.
-fn habit_lines(words: Str) -> List<Text> {
-  length = text_width(words, habit_style.size)
+fn habit_lines(words: Str, size: F64) -> List<Text> {
+  length = text_width(words, size)
   if length <= habit_width { return [words] }
-  wrap(words, habit_style.size, min(habit_width, length / 2.0 + 12.0))
+  wrap(words, size, min(habit_width, length / 2.0 + 12.0))
 }
 
 fn draw_column(edit canvas: Canvas, grid: Grid, column: Line, x: F64, title: Str) {
@@ -126,7 +137,8 @@ pub fn draw_route_spaces(edit canvas: Canvas, puzzle: Puzzle, family: Family) {
   written = Style { size: 3.2, tone: :pencil, face: :bold }
   canvas.label(at(left_edge + 11.0, 266.2), "{chair_number(first_chair)}", written)
   if puzzle.seated.first_where(given => given.chair == first_chair) is some(given) {
-    canvas.label(at(left_edge + width / 2.0, 259.3), family.name(given.cousin), written)
+    name = family.name(given.cousin)
+    canvas.label(at(left_edge + width / 2.0, 259.3), name, written.for_name(name, width - 1.6))
   }
 }
 

@@ -6,7 +6,7 @@ test "every habit fits on its two lines" (seed: u64, owner: Line, habit: Habit) 
   var rng = random.new(seed)
   family = Family.draw(edit rng)
   for each_habit in [habit, :first_of(3, 6, :right)] {
-    expect habit_lines(family.describe(owner, each_habit)).size <= 2
+    expect habit_lines(family.describe(owner, each_habit), habit_size).size <= 2
   }
 }
 

@@ -57,8 +57,8 @@ def saved_pages(*options):
     return [re.findall(r"<svg .*?</svg>", Path(path).read_text("utf-8"), re.S) for path in paths]
 
 
-def saved_book(plan, seed, paper="blue"):
-    (teaching, *puzzles), hints, answers = saved_pages("--book", plan, "--seed", seed, "--paper", paper)
+def saved_book(plan, seed, paper="blue", options=()):
+    (teaching, *puzzles), hints, answers = saved_pages("--book", plan, "--seed", seed, "--paper", paper, *options)
     return Book(teaching, puzzles, hints, answers)
 
 
@@ -71,10 +71,10 @@ def hints_by_puzzle(book):
     return found
 
 
-def books(seeds):
+def books(seeds, *options):
     """Books that have each grade of each seed. The script's arguments may give another range of seeds."""
     chosen = range(*map(int, sys.argv[1:])) if sys.argv[1:] else seeds
     for start in range(0, len(chosen), 50):
         some = chosen[start:start + 50]
         for grade in GRADES:
-            yield [(grade, seed) for seed in some], saved_book(f"{grade}:{len(some)}", some[0])
+            yield [(grade, seed) for seed in some], saved_book(f"{grade}:{len(some)}", some[0], options=options)

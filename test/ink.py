@@ -3,10 +3,12 @@ import cmath
 import math
 
 # Helvetica's widths in thousandths of the size, as Chromium measures them in Liberation Sans.
-REGULAR = {222: "ijl’", 278: " ,.:;Ift", 333: "r-", 389: "*", 500: "Jcksvxyz", 556: "0123456789?Labdeghnopqu–",
-           611: "FTZ", 667: "ABEKPSVXY", 722: "CDHNRUw", 778: "GOQ", 833: "Mm", 944: "W", 1000: "→"}
-BOLD = {278: " ,.Iijl’", 333: ":ft-", 389: "*r", 500: "z", 556: "0123456789Jaceksvxy–", 611: "FLTZbdghnopqu",
-        667: "EPSVXY", 722: "ABCDHKNRU", 778: "GOQw", 833: "M", 889: "m", 944: "W", 1000: "→"}
+REGULAR = {222: "ijl’", 278: " ,.:;IftÌÍÎÏìíîï", 333: "r-", 389: "*", 500: "Jcksvxyzçýÿ",
+           556: "0123456789?Labdeghnopqu–àáâãäåèéêëðñòóôõöùúûüþ", 611: "FTZßø", 667: "ABEKPSVXYÀÁÂÃÄÅÈÉÊËÝÞ",
+           722: "CDHNRUwÇÐÑÙÚÛÜ", 778: "GOQÒÓÔÕÖØ", 833: "Mm", 889: "æ", 944: "W", 1000: "→Æ"}
+BOLD = {278: " ,.Iijl’ÌÍÎÏìíîï", 333: ":ft-", 389: "*r", 500: "z", 556: "0123456789Jaceksvxy–àáâãäåçèéêëýÿ",
+        611: "FLTZbdghnopqußðñòóôõöøùúûüþ", 667: "EPSVXYÈÉÊËÝÞ", 722: "ABCDHKNRUÀÁÂÃÄÅÇÐÑÙÚÛÜ",
+        778: "GOQwÒÓÔÕÖØ", 833: "M", 889: "mæ", 944: "W", 1000: "→Æ"}
 WIDTHS = {(letter, bold): width / 1000 for bold, table in ((False, REGULAR), (True, BOLD))
           for width, letters in table.items() for letter in letters}
 
@@ -20,9 +22,10 @@ def letters(text):
     width = text.size * sum(WIDTHS[letter, text.bold] for letter in text.words)
     left = {"start": 0, "middle": -width / 2, "end": -width}[text.anchor]
     baseline = 0.36 * text.size if text.anchor == "middle" else 0
-    descent = 0.21 * text.size if set(text.words) & set("gjpqy,") else 0
+    descent = 0.21 * text.size if set(text.words) & set("gjpqy,QÇçýþÿ") else 0
+    ascent = 0.9 if any("À" <= letter <= "ÿ" for letter in text.words) else 0.72
     return box(complex(*text.at), cmath.rect(1, math.radians(text.turn)),
-               left, baseline - 0.72 * text.size, left + width, baseline + descent)
+               left, baseline - ascent * text.size, left + width, baseline + descent)
 
 
 def shaft(arrow):
