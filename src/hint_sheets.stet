@@ -7,7 +7,7 @@ import ./family { Family }
 import ./frame { Field, draw_heading, left_edge, right_edge, title_block_top }
 import ./incident { Incident }
 import ./kind { kind_of }
-import ./lettering { habit_size, wrap }
+import ./lettering { bold_width, habit_size, text_width, wrap }
 import ./nudge { question, where_to_look }
 import ./puzzle { Habits }
 import ./reasons { Reasons, crossings, settlement }
@@ -65,13 +65,31 @@ fn draw_frame(edit canvas: Canvas, incident: Incident, part: Part, caption: Str)
   ])
 }
 
-// A step's number and stars, its kind and where to look.
-fn draw_nudge(edit canvas: Canvas, start: Point, index: Int, deduction: Deduction, family: Family) {
+// These are measured from a nudge's start.
+const place_left = number_width + 47.0
+const question_left = 100.0
+
+// Only "Pair two cousins" has a place that can be too wide, and that title ends before this.
+const place_leftmost = number_width + 27.0
+
+// A step's number and stars, its kind and where to look, all within `width`.
+fn draw_nudge(
+  edit canvas: Canvas,
+  start: Point,
+  width: F64,
+  index: Int,
+  deduction: Deduction,
+  family: Family,
+) {
   regular = Style { ..title_style, face: :regular }
   number_style = Style { ..regular, tone: :dim, anchor: :end }
   canvas.text(start.moved(number_width - 1.6, 0.0), step_number(index, deduction), number_style)
   canvas.text(start.moved(number_width, 0.0), kind_of(deduction).title, title_style)
-  canvas.text(start.moved(number_width + 47.0, 0.0), where_to_look(deduction, family), regular)
+
+  place = where_to_look(deduction, family)
+  size = min(regular.size, (width - place_leftmost) / text_width(place, 1.0))
+  left = min(place_left, width - text_width(place, size))
+  canvas.text(start.moved(left, 0.0), place, Style { ..regular, size })
 }
 
 const nudges_top = 42.0
@@ -89,11 +107,11 @@ fn draw_nudges(edit canvas: Canvas, deductions: [Deduction], family: Family) {
     x = left_edge + width * F64(index / nudges_in_column)
     corner = at(x, nudges_top + pitch * F64(index % nudges_in_column))
     start = corner.moved(0.0, pitch / 2.0 + 1.1)
-    draw_nudge(edit canvas, start, index, deduction, family)
+    draw_nudge(edit canvas, start, min(width, question_left) - 2.0, index, deduction, family)
     canvas.line(corner.moved(0.0, pitch), corner.moved(width, pitch), :fine)
     if is_one_column {
       style = Style { ..title_style, tone: :dim, face: :italic }
-      canvas.text(start.moved(100.0, 0.0), question(kind_of(deduction)), style)
+      canvas.text(start.moved(question_left, 0.0), question(kind_of(deduction)), style)
     }
   }
 }
@@ -104,19 +122,25 @@ const row_gap = 1.1
 const entry_gap = 1.2
 
 const label_left = left_edge + number_width
-const words_left = label_left + 21.0
 const habit_width = 55.0
-const argument_left = words_left + habit_width + 2.0
 
 const body = Style { size: 2.8 }
 const habit_style = Style { size: habit_size, tone: :dim, face: :italic }
 
+// The labels' column is widened for a family with a wide name.
+fn words_left(family: Family) -> F64 {
+  labels = family.people.map(person => bold_width("{person.name} in 9", body.size))
+  label_left + max(21.0, (labels.max() else panic("there are nine")) + 2.0)
+}
+
+fn argument_left(family: Family) -> F64 { words_left(family) + habit_width + 2.0 }
+
 // A row of a step, broken into lines. A case has its habit between its label and its words.
 data Row { label: Text, habit: List<Text> = [], words: List<Text>, style: Style = body }
 
-fn Row.new(label: Str, words: Str, style: Style = body) -> Row {
+fn Row.new(label: Str, words: Str, family: Family, style: Style = body) -> Row {
   size = if style.face == :bold { style.size * 1.1 } else { style.size }
-  Row { label, words: wrap(words, size, right_edge - words_left), style }
+  Row { label, words: wrap(words, size, right_edge - words_left(family)), style }
 }
 
 fn Row.height(self) -> F64 {
@@ -128,18 +152,18 @@ data Entry { index: Int, deduction: Deduction, rows: List<Row> }
 
 fn Entry.new(index: Int, step: Step, habits: Habits, family: Family) -> Entry {
   reasons = Reasons(step, habits, family)
-  var rows: List<Row> = [Row("So far", reasons.opening)]
+  var rows: List<Row> = [Row("So far", reasons.opening, family)]
   for case in reasons.cases {
     rows.push(Row {
       label: case.title,
       habit: wrap(case.habit, habit_style.size, habit_width),
-      words: wrap(case.argument, body.size, right_edge - argument_left),
+      words: wrap(case.argument, body.size, right_edge - argument_left(family)),
     })
   }
 
-  if reasons.conclusion is some(words) { rows.push(Row("Finding", words)) }
-  rows.push(Row("Cross out", crossings(step, family)))
-  rows.push(Row("That settles", settlement(step, family), Style {
+  if reasons.conclusion is some(words) { rows.push(Row("Finding", words, family)) }
+  rows.push(Row("Cross out", crossings(step, family), family))
+  rows.push(Row("That settles", settlement(step, family), family, Style {
     ..body,
     tone: :accent,
     face: :bold,
@@ -168,18 +192,25 @@ fn paginate(entries: [Entry]) -> List<List<Entry>> {
 fn draw_reasons(edit canvas: Canvas, entries: [Entry], family: Family) {
   var top = reasons_top
   for entry in entries {
-    draw_nudge(edit canvas, at(left_edge, top + 5.0), entry.index, entry.deduction, family)
+    draw_nudge(
+      edit canvas,
+      at(left_edge, top + 5.0),
+      full_width,
+      entry.index,
+      entry.deduction,
+      family,
+    )
     top += title_height
     for row in entry.rows {
       baseline = top + body.size
       (label_style, left) = if row.habit.is_empty() {
-        (Style { ..body, tone: :dim }, words_left)
+        (Style { ..body, tone: :dim }, words_left(family))
       } else {
-        (Style { ..body, face: :bold }, argument_left)
+        (Style { ..body, face: :bold }, argument_left(family))
       }
 
       canvas.text(at(label_left, baseline), row.label, label_style)
-      _ = canvas.lines(at(words_left, baseline), row.habit, habit_style)
+      _ = canvas.lines(at(words_left(family), baseline), row.habit, habit_style)
       _ = canvas.lines(at(left, baseline), row.words, row.style)
       top += row.height()
     }

@@ -1,4 +1,5 @@
 import ./deduction { Grade }
+import ./examples { family_named }
 import ./incident { generate }
 import ./marks { Marks }
 
@@ -49,4 +50,28 @@ test "the reasons begin a new page, and each page has only whole steps" {
   }
 
   expect work_out(incident.verified.puzzle, incident.grade)?.size == total
+}
+
+// The number that follows `lead` in a line of SVG.
+fn number_after(lead: Str, line: Str) -> F64 {
+  rest = line.cut_text(lead).1 else panic("the line should have it")
+  rest.split_in(ascii_set(`,"`)).list()[0].to_float() else panic("it's a number")
+}
+
+test "the two widest names fit a nudge, in one column or two, at the habits' size or more" {
+  (count, next_left) = each((1, left_edge + 100.0), (43, left_edge + 93.0))
+  place = "ÆÆÆÆÆÆÆÆÆ and æÆÆÆÆÆÆÆW"
+  family = family_named("{place.replace(" and", "")} Cy Di Ed Fi Gil Hal Jo")
+  var canvas = Canvas(:blue)
+  draw_nudges(edit canvas, List.filled(count, Deduction.two_cousins(0, 1)), family)
+  line = canvas.svg("")
+    .xml()
+    .lines()
+    .filter_map(each_line => {
+      if each_line.contains(">{place}<") { "{each_line}" } else { none }
+    })[0]
+
+  (left, size) = (number_after("translate(", line), number_after(`font-size="`, line))
+  expect left > left_edge + number_width + bold_width("Pair two cousins", title_style.size) + 1.0
+  expect left + text_width(place, size) < next_left - 1.0 and size >= habit_size
 }

@@ -39,6 +39,13 @@ def faults_on_answer(answer):
         yield from (f"{text.words} is too small" for text in texts if text.size < 2)
 
 
+def faults_on_hints(page):
+    """Nothing runs into the title block, or is smaller than an ordinary habit."""
+    yield from ink.faults_in_lettering(page)
+    yield from strays(page.texts_within(0, 33, 210, 275), 11, 33, 199, 272.7)
+    yield from (f"{text.words} is too small" for text in page.texts if text.size < 2.65)
+
+
 faults = []
 for family in FAMILIES:
     names = {guest.name for guest in eldest_first(family)}
@@ -47,4 +54,6 @@ for family in FAMILIES:
             faults += [f"{drawing}: {fault}" for fault in (
                 *faults_on_either(puzzle, names), *faults_on_puzzle(puzzle),
                 *faults_on_either(answer, names), *faults_on_answer(answer))]
+        for page in map(Page, book.hints):
+            faults += [f"{page.title_block()}: {fault}" for fault in faults_on_hints(page)]
 assert not faults, "\n".join([*faults, f"{len(faults)} faults"])
