@@ -72,6 +72,16 @@ fn Cousins.of(guests: [Guest]) -> Cousins {
     every guest in guests { result.guests.has(guest) }
   }
 
+  // Nine people are refused only if two of them share an age or a name.
+  claim if fails and guests.size == 9 {
+    any a in 0..9 {
+      any b in 0..a {
+        guests[a].age == guests[b].age
+          or unicode.lower(guests[a].name) == unicode.lower(guests[b].name)
+      }
+    }
+  }
+
   if guests.size != table_size { fail Mistake.wrong_count(guests.size) }
   sorted = guests.sorted_by(guest => -guest.age)
   for at, guest in sorted {
