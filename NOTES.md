@@ -60,4 +60,4 @@
   letter, an I, or another cousin's too. Case and accents don't tell initials apart.
 - The marginal note that there's no cousin I gives way to another if one of mine has that initial.
 - On a puzzle or an answer, a name or a habit that's too wide for its space is lettered smaller. The
-  hints make room instead, and are never smaller than an ordinary habit.
+  hints move things along to make room, and are never smaller than an ordinary habit.

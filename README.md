@@ -32,6 +32,20 @@ Each prints from a browser in one job.
 | `dumpling-book-SEED-hints.html` | For each puzzle, a page of nudges, which say what to try and where. Then the reasons, which argue each step in full. The steps are numbered as on the answer. |
 | `dumpling-book-SEED-answers.html` | The answer sheets. |
 
+## Your own cousins
+`--cousins` takes nine people, in any order, each as a name, `he` or `she`, and an age. It works for
+one puzzle or a book.
+
+    tmp/main --cousins Priya:she:41,Tom:he:9,Zoë:she:12,Alexander:he:38,Mina:she:15,Rafael:he:22,Wen:she:30,Oscar:he:7,Charlotte:she:19
+
+A name has 2 to 9 letters, from A to Z or the accented letters of Latin-1, and is printed as typed. An
+age is a whole number from 1 to 99. No two may have the same name or the same age, since the habits go
+by both, so give one of a pair of twins an extra year. For a list that can't be used, it says what's
+wrong, saves nothing and exits with 2.
+
+A grade and drawing number give the same puzzle as without the option, with your eldest in place of
+its eldest, and so on down. Who is whose brother or sister is still made up.
+
 ## How sure it is
 **Proved**
 - In every seating, each habit's meaning is true of exactly one chair, and that's the chair that the
@@ -51,6 +65,12 @@ Each prints from a browser in one job.
   that's still open there and no other. If a case is what really happened, nothing that's worked out
   from it is false. Choosing the list for a step, and putting it into words, are only tested.
 - Each kind of deduction is taught with the grade that puzzles are graded by.
+- Once the people in a list of cousins have been read, all nine are kept, eldest first, and no two
+  have the same age or name. Nine are refused only if two of them share an age, or a name in either
+  case. Reading each person from the text is only tested.
+- Seating your cousins leaves the puzzle, its answer and who is whose sibling as they were. Each
+  place in the family gets the name, pronoun and age of your cousin in that place. That the sheets
+  and hints are then drawn with them is only tested.
 
 The proofs are about the puzzle as the program holds it, and stop before anything is worded or drawn.
 They don't show that a run finishes, or that a deduction finds all that it could. That each step of a
@@ -80,6 +100,8 @@ worked solution follows from the one before, by the deduction that it names, is 
 | follow_the_working.py | 40 | Each step's words follow from the reader's grids for the reason given, its stars and gains are right, and the last leaves the answer. |
 | check_the_book.py | 20 | The hints have the answer's steps, numbers and stars, and no step is split. A nudge has a taught name, and chairs or cousins but not both. The new pages' words are no smaller than the habits, and touch neither each other nor the border. In a book of 50, each puzzle and answer is as it's drawn alone. |
 | follow_the_reasons.py | 40 | Each sentence of the reasons is true of the reader's grids, and each open case has its line. A step crosses out just what its words rule out, and leaves the grids as the answer's step does. |
+| seat_my_cousins.py | 8 | For seven lists of cousins, a book has the same drawings, habits, steps and reasons as without them, with their names, ages and pronouns. Without them, its pages are as they were before there was such an option. |
+| fit_my_cousins.py | 10 | For the same lists, which have the widest and the tallest names there can be, no words touch each other, or leave their chair, row, box or column. |
 
 The teaching page's examples were checked only by reading them.
 
@@ -89,5 +111,6 @@ PROGRAM, and the arguments `100 200`.
 ## The code
 The rules are in src/seating, habit, puzzle and uniqueness. The pencil solver is grid, marks,
 prospects, deduction, working and explain, and story has the terms for its proofs. Puzzles are made
-by family, draft and incident. A book is planned by contents and put together by book, and its hints
-are worded by kind, nudge, supposition, argument and reasons. The rest draws and binds the sheets.
+by family, draft and incident, and cousins reads your own list. A book is planned by contents and put
+together by book, and its hints are worded by kind, nudge, supposition, argument and reasons. The rest
+draws and binds the sheets.
