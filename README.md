@@ -48,33 +48,33 @@ its eldest, and so on down. Who is whose brother or sister is still made up.
 
 ## How sure it is
 **Proved**
-- In every seating, each habit's meaning is true of exactly one chair, and that's the chair that the
-  program uses. That the printed English has that meaning is only tested.
+- However the cousins sit, each habit points at exactly one chair, and the program uses that chair.
 - The program says that a seating fits just when the plate, passed by habit from chair 1, reaches
   everyone exactly once, the ninth cousin's habit points at someone who has declined, and the given
   arrows and names are right.
-- No deduction crosses out a cell that's true of a seating that fits. Nor do the marks that the grids
-  start with, or ringing the last cell in a row or a column. So when the deductions leave 18 cells,
+- Nothing true is ever crossed out of the grids: not by the marks that they start with, by a
+  deduction, or by ringing the last cell in a row or a column. So when each grid has nine cells left,
   those are the answer's seats and passes.
-- The steps of a worked solution cross out nothing true either, and end at the answer. None names a
-  deduction that's harder than the puzzle's grade.
+- A worked solution crosses out nothing true, ends at the answer, and names no deduction that's
+  harder than the puzzle's grade. That each step follows from the one before is only tested.
 - A hard deduction never goes through more than three sitters or chairs.
-- A book's plan has 1 to 50 puzzles. They're numbered up from the seed, and numbering fails just when
-  it would pass the largest seed. Reading the plan from its text is only tested.
-- The list of cases for a chair or a cousin, which the reasons are written from, has every cell
-  that's still open there and no other. If a case is what really happened, nothing that's worked out
-  from it is false. Choosing the list for a step, and putting it into words, are only tested.
-- Each kind of deduction is taught with the grade that puzzles are graded by.
-- Once the people in a list of cousins have been read, all nine are kept, eldest first, and no two
-  have the same age or name. Nine are refused only if two of them share an age, or a name in either
-  case. Reading each person from the text is only tested.
-- Seating your cousins leaves the puzzle, its answer and who is whose sibling as they were. Each
-  place in the family gets the name, pronoun and age of your cousin in that place. That the sheets
-  and hints are then drawn with them is only tested.
+- When a hint goes through a chair's possible sitters, or a cousin's possible chairs, it takes every
+  one that's still open, and no other. If the grids are right so far, the case that really happened
+  rules out nothing true. That a hint starts from the right grids, and the right chair or cousin, is
+  only tested.
+- Each kind of deduction has the same grade on the teaching page as it has in grading a puzzle.
+- A book has 1 to 50 puzzles, numbered up from the seed. Numbering fails just when it would pass the
+  largest seed.
+- All nine of your cousins are kept, eldest first, and no two have the same age or exactly the same
+  name. Nine are refused only if two share an age or a name, counting Tom and TOM as one name. That
+  Tom and TOM are in fact refused is only tested.
+- Your cousins take the made-up ones' places, eldest for eldest, with their own names, pronouns and
+  ages. The puzzle, its answer and who is whose sibling stay as they were.
 
-The proofs are about the puzzle as the program holds it, and stop before anything is worded or drawn.
-They don't show that a run finishes, or that a deduction finds all that it could. That each step of a
-worked solution follows from the one before, by the deduction that it names, is only tested.
+The proofs are about the puzzle as the program holds it. Reading a book's plan or a list of cousins
+from what you type is only tested. So is all that's worded or drawn, such as whether a habit's English
+means what the program does, and whether the sheets show your names and ages. The proofs don't show
+that a run finishes, or that a deduction finds all that it could.
 
 **Checked on every run,** before anything is saved
 - The answer fits, and no other seating does. The search for another is proved to miss none.
