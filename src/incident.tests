@@ -38,3 +38,17 @@ test "a seed's puzzles don't share their answer or their family" {
   expect Set.of(incidents.map(incident => incident.verified.answer)).size == 3
   expect Set.of(incidents.map(incident => incident.family.people)).size == 3
 }
+
+test "medium 31 has nobody who passes to whoever sits in chair 1" {
+  expect not generate(31, :medium).verified.puzzle.habits.has(:to_chair(0))
+}
+
+test "hard 22 has nobody who passes straight to a cousin who's shown in chair 1" {
+  Puzzle { habits, seated, .. } = generate(22, :hard).verified.puzzle
+  expect not seated.any(given => given.chair == 0 and habits.has(:to_cousin(given.cousin)))
+}
+
+test "easy 162 has nobody who passes to the right of a cousin who's shown in chair 2" {
+  Puzzle { habits, seated, .. } = generate(162, :easy).verified.puzzle
+  expect not seated.any(given => given.chair == 1 and habits.has(:beside(given.cousin, :right)))
+}
