@@ -5,6 +5,7 @@ import ./deduction { Deduction, Grade, deduce, deductions_up_to, grade_of }
 import ./draft { Draft }
 import ./family { Family }
 import ./marks { solved_marks_are_the_answer }
+import ./spoiler { is_bound }
 import ./uniqueness { Verified, verify }
 
 // All that the two sheets are drawn from.
@@ -15,6 +16,9 @@ pub type Incident {
   pub readonly verified: Verified,
 }
   claim grade_of(@verified.puzzle) == @grade
+
+  // No habit, read with only the names on the plan, is bound to point at chair 1.
+  claim every owner in 0..9 { not is_bound(@verified.puzzle, owner) }
 
   // Nobody has to guess: the grade's deductions leave the answer's cells, and no others.
   claim deduce(@verified.puzzle, deductions_up_to(@grade))

@@ -4,6 +4,7 @@ import itertools
 import math
 import re
 
+from habits import read_habits
 from sheet import ATE, CHAIRS, distance_from, drawings, same, saved_sheets
 
 # The arrows and the names that README.md says are given.
@@ -15,6 +16,10 @@ ADVICE = {
     "medium": "You’ll have to weigh habits against the passes still open.",
     "hard": "You’ll need what holds in each of two or three cases.",
 }
+
+# More seeds whose first solvable draft has a habit that's bound to point at chair 1. With medium 15,
+# they have each of the five kinds that can be.
+NEARLY_SPOILED = [22, 31, 162, 1154, 1670]
 
 
 def check_grid(grid, rows, columns, known, impossible=frozenset()):
@@ -81,18 +86,33 @@ def check_nothing_is_given_away(puzzle, grade):
          sorted([*given.values(), *([given[1]] if 1 in given else [])]))
 
 
+def check_no_habit_is_bound_for_chair_1(puzzle):
+    """Each can point somewhere else, in some seating that has the names on the plan."""
+    habits, given = read_habits(puzzle), puzzle.seated()
+    empty = [chair for chair in CHAIRS if chair not in given]
+    for owner, habit in habits.items():
+        for rest in itertools.permutations(sorted(set(habits) - set(given.values()))):
+            who = {**given, **dict(zip(empty, rest))}
+            where = {name: chair for chair, name in who.items()}
+            if habit(where[owner], who, where) not in ([1], [where[owner]]):
+                break
+        else:
+            raise AssertionError(f"{owner}'s habit is bound to point at chair 1")
+
+
 def check_title_block(sheet, kind, grade, seed):
     same([text.words for text in sheet.texts_within(0, 273, 170, 297) if text.bold],
          [kind, grade.upper(), str(seed)])
     assert ADVICE[grade] in sheet.words_within(0, 273, 210, 297)
 
 
-for grade, seed in drawings(range(20)):
+for grade, seed in drawings([*range(20), *NEARLY_SPOILED]):
     with saved_sheets(grade, seed) as (puzzle, answer):
         check_grids(puzzle)
         check_measurements(puzzle)
         check_route_spaces(puzzle)
         check_family(puzzle)
         check_nothing_is_given_away(puzzle, grade)
+        check_no_habit_is_bound_for_chair_1(puzzle)
         check_title_block(puzzle, "PUZZLE", grade, seed)
         check_title_block(answer, "ANSWER", grade, seed)
