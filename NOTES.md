@@ -12,7 +12,8 @@
 3. Every habit reads only one way: however the cousins sit, it points at exactly one chair.
 4. I never have to guess. Sound pencil deductions lead from the sheet to the answer.
 5. The grade is that of the hardest deduction that I need: easier ones alone get stuck.
-6. The puzzle sheet doesn't give the answer away, and its marginal notes are never clues.
+6. The puzzle sheet doesn't give the answer away, and its marginal notes are never clues. No habit,
+   read with only the names on the plan, is bound to point at chair 1.
 7. A book's puzzle and answer are drawn just as that grade, drawing number and paper give them
    alone, and the hints are that puzzle's.
 8. Every line of the reasons is true, follows from the sheet and the earlier steps, and leaves out
@@ -22,7 +23,6 @@
     cousin.
 11. With my cousins, the names and ages on every puzzle, hint and answer are mine, and no lettering
     overlaps or leaves its space.
-12. Without `--cousins`, every file is as it was before there was such an option.
 
 ## Other rules
 - A habit of passing beside a brother or sister is printed with that cousin's name and a side.

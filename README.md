@@ -21,6 +21,10 @@ exits with 2 for a wrong option, and with 1 if it can't save.
 | medium | 4 arrows, 1 name | Weigh habits against the passes still open where no arrow is drawn, or see that two cousins share two chairs. |
 | hard | 3 arrows, 1 name | Find what holds for each of a chair's two or three possible sitters, or a cousin's two or three possible chairs. |
 
+No habit, read with only the names on the plan, is bound to point at chair 1, since that would show at
+a glance who ate it. That's the only shortcut that's ruled out. The eater's habit may still turn out to
+point at chair 1, and any other quick way to the eater is a fair deduction.
+
 ## Books
 `--book` takes the place of `--grade`, and makes up to 50 puzzles in the order given. The first
 drawing number is the seed, and each next is one more. It saves three files and prints their paths.
@@ -52,6 +56,9 @@ its eldest, and so on down. Who is whose brother or sister is still made up.
 - The program says that a seating fits just when the plate, passed by habit from chair 1, reaches
   everyone exactly once, the ninth cousin's habit points at someone who has declined, and the given
   arrows and names are right.
+- No habit is bound to point at chair 1: for each, there's a seating with the plan's names in which it
+  points elsewhere. The check that passes a puzzle over for this finds just the ones that have such a
+  habit.
 - Nothing true is ever crossed out of the grids: not by the marks that they start with, by a
   deduction, or by ringing the last cell in a row or a column. So when each grid has nine cells left,
   those are the answer's seats and passes.
@@ -94,13 +101,13 @@ that a run finishes, or that a deduction finds all that it could.
 | Script | Seeds of each grade | What it checks |
 |-|-|-|
 | solve_from_sheet.py | 10 | By the printed notes, habits and arrows, just one seating fits. The answer's plan and words show it, and the puzzle's plan doesn't name its eater. |
-| check_the_clues.py | 20 | Each ring, cross and measurement agrees with the plan. The family follows NOTES.md, and no extra name is given. |
+| check_the_clues.py | 25 | Each ring, cross and measurement agrees with the plan. The family follows NOTES.md, and no extra name is given. No printed habit is bound to point at chair 1. |
 | check_the_lettering.py | 43 | No words touch each other or the border. A label on the table touches no bowl or red arrow, except that a pass's number sits on its own arrow. |
 | grade_from_sheet.py | 20 | A second pencil solver finds the same answer and grade, and is stuck with 30 cells or more at the easier ones. |
 | follow_the_working.py | 40 | Each step's words follow from the reader's grids for the reason given, its stars and gains are right, and the last leaves the answer. |
 | check_the_book.py | 20 | The hints have the answer's steps, numbers and stars, and no step is split. A nudge has a taught name, and chairs or cousins but not both. The new pages' words are no smaller than the habits, and touch neither each other nor the border. In a book of 50, each puzzle and answer is as it's drawn alone. |
 | follow_the_reasons.py | 40 | Each sentence of the reasons is true of the reader's grids, and each open case has its line. A step crosses out just what its words rule out, and leaves the grids as the answer's step does. |
-| seat_my_cousins.py | 8 | For seven lists of cousins, a book has the same drawings, habits, steps and reasons as without them, with their names, ages and pronouns. Without them, its pages are as they were before there was such an option. |
+| seat_my_cousins.py | 8 | For seven lists of cousins, a book has the same drawings, habits, steps and reasons as without them, with their names, ages and pronouns. Without them, its pages are as they were before there was such an option, apart from a puzzle that showed its eater. |
 | fit_my_cousins.py | 10 | For the same lists, which have the widest and the tallest names there can be, no words touch each other, or leave their chair, row, box or column. |
 
 The teaching page's examples were checked only by reading them.
@@ -111,6 +118,6 @@ PROGRAM, and the arguments `100 200`.
 ## The code
 The rules are in src/seating, habit, puzzle and uniqueness. The pencil solver is grid, marks,
 prospects, deduction, working and explain, and story has the terms for its proofs. Puzzles are made
-by family, draft and incident, and cousins reads your own list. A book is planned by contents and put
-together by book, and its hints are worded by kind, nudge, supposition, argument and reasons. The rest
-draws and binds the sheets.
+by family, draft, spoiler and incident, and cousins reads your own list. A book is planned by contents
+and put together by book, and its hints are worded by kind, nudge, supposition, argument and reasons.
+The rest draws and binds the sheets.

@@ -5,7 +5,7 @@ import ./deduction { Deduction, Grade, deduce, deductions_up_to, grade_of }
 import ./draft { Draft }
 import ./family { Family }
 import ./marks { solved_marks_are_the_answer }
-import ./spoiler { is_bound }
+import ./spoiler { is_bound, shows_the_eater }
 import ./uniqueness { Verified, verify }
 
 // All that the two sheets are drawn from.
@@ -59,6 +59,9 @@ pub fn generate(seed: u64, grade: Grade) -> Incident {
   family = Family.draw(edit rng)
   loop {
     draft = polish(family, grade, edit rng) else continue
+
+    // Counting this among a draft's faults would change the puzzles of seeds that never had it.
+    if shows_the_eater(draft.puzzle()) { continue }
     verified = verify(draft.puzzle(), draft.seating) else panic("a solved draft has one answer")
     if grade_of(verified.puzzle) != grade { panic("a polished draft has the wrong grade") }
     if deduce(verified.puzzle, deductions_below(grade)).doubt() < min_doubt_left {

@@ -46,7 +46,7 @@ fn has_rival(puzzle: Puzzle, answer: Seating, start: [Cousin; table_size], fille
   false
 }
 
-spec fn begins_alike(a: [Cousin; table_size], b: [Cousin; table_size], filled: Int) -> Bool {
+pub spec fn begins_alike(a: [Cousin; table_size], b: [Cousin; table_size], filled: Int) -> Bool {
   every chair in 0..table_size {
     if chair < filled { a[chair] == b[chair] }
   }

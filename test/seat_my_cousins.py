@@ -17,8 +17,9 @@ from sheet import same
 
 SEEDS = range(12, 20)
 
-# Of those seeds' pages, as the program drew them before it had --cousins.
-AS_BEFORE = "822f6c1cb277b4c41b203b6c6c951235e79609af98feba23704bf564d1602b13"
+# Of those seeds' pages, as the program drew them before it had --cousins. Medium 15 is left out, since
+# the puzzle that it had then showed who ate it.
+AS_BEFORE = "0d1b85e8c5dfc64ad8cfa544aa343fabedfb51a201454ffe9374596bd86cabe0"
 
 PRONOUNS = {"he": ("he", "his", "him", "brother"), "she": ("she", "her", "her", "sister")}
 
@@ -109,4 +110,5 @@ for family in FAMILIES:
 
 if not sys.argv[1:]:
     pages = [page for _, book in usual_books for page in [book.teaching, *book.puzzles, *book.hints, *book.answers]]
-    same(hashlib.sha256("".join(pages).encode()).hexdigest(), AS_BEFORE)
+    kept = [page for page in pages if "medium puzzle 15</title>" not in page]
+    same(hashlib.sha256("".join(kept).encode()).hexdigest(), AS_BEFORE)
