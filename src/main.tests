@@ -1,5 +1,5 @@
 // These tests run the real main on a simulated machine.
-import server/scenarios { CommandResult, read_file, run_command, write_file }
+import server/scenarios { CommandResult, main_host, read_file, run_command, write_file }
 
 fn with_tool(scene: fn()) {
   scenarios.run(main, autostart: false, files: [("taken", "")], scene)
@@ -260,5 +260,49 @@ test "a list that can't be used exits with 2, says why and saves nothing" with s
     expect result.stderr == "no-you-have-it: --cousins: {message} (see --help)\n"
     for path in book_paths("dumpling-book-1") { expect read_file(path) is none }
     for part in ["", "-answer"] { expect read_file("dumpling-easy-1{part}.svg") is none }
+  })
+}
+
+// Every file on the machine, with its contents.
+fn all_files() -> Map<Text, List<u8>> { main_host().edit_disk(disk => copy disk.files) }
+
+// The run has to fail at the file that it names, and change nothing.
+fn expect_unsaved(arguments: Str, path: Str, reason: Str) {
+  before = all_files()
+  expect run_command(arguments)
+    == CommandResult { exit_code: 1, stderr: "no-you-have-it: \"{path}\": {reason}\n" }
+  expect all_files().keys().sorted() == before.keys().sorted()
+  for name, contents in all_files() { expect before.get(name) == contents }
+}
+
+test "a book that's too large to save leaves the earlier one as it was" with scenarios {
+  with_tool(() => {
+    expect run_command("--book easy:6 -s 5").exit_code == 0
+    main_host().edit_disk(disk => { disk.max_file_size = 300 * 1024 })
+    expect_unsaved("--book hard:6 -s 5", "./dumpling-book-5-hints.html", "it's too large")
+  })
+}
+
+test "a folder in the hints' place leaves the earlier puzzles and answers" with scenarios {
+  with_tool(() => {
+    write_file("dumpling-book-5.html", "old puzzles\n")
+    write_file("dumpling-book-5-answers.html", "old answers\n")
+    write_file("dumpling-book-5-hints.html/note.txt", "a folder is in the way\n")
+    expect_unsaved("--book hard:1 -s 5", "./dumpling-book-5-hints.html", "it's a folder")
+  })
+}
+
+test "a folder in the puzzle's place leaves no new answer" with scenarios {
+  with_tool(() => {
+    write_file("club/dumpling-easy-5.svg/note.txt", "a folder is in the way\n")
+    expect_unsaved("-s 5 -o club", "club/dumpling-easy-5.svg", "it's a folder")
+  })
+}
+
+test "a puzzle isn't left with an answer that names other cousins" with scenarios {
+  with_tool(() => {
+    expect run_command("-s 5").exit_code == 0
+    main_host().edit_disk(disk => { disk.max_file_size = 60_000 })
+    expect_unsaved("-s 5 --cousins {ours}", "./dumpling-easy-5.svg", "it's too large")
   })
 }
