@@ -1,5 +1,7 @@
 // These tests run the real main on a simulated machine.
-import server/scenarios { CommandResult, main_host, read_file, run_command, write_file }
+import server/scenarios {
+  CommandResult, main_host, read_file, remove_file, run_command, write_file,
+}
 
 fn with_tool(scene: fn()) {
   scenarios.run(main, autostart: false, files: [("taken", "")], scene)
@@ -304,5 +306,45 @@ test "a puzzle isn't left with an answer that names other cousins" with scenario
     expect run_command("-s 5").exit_code == 0
     main_host().edit_disk(disk => { disk.max_file_size = 60_000 })
     expect_unsaved("-s 5 --cousins {ours}", "./dumpling-easy-5.svg", "it's too large")
+  })
+}
+
+// Runs a command on a disk that has these files, and that fails one call after letting so many
+// through. Returns none if the run makes fewer calls than that.
+fn run_with_fault(arguments: Str, files: Map<Text, List<u8>>, good_calls: Int) -> CommandResult? {
+  for path, _ in all_files() { remove_file(path) }
+  for path, contents in files { write_file(path, contents) }
+  main_host().edit_disk(disk => { disk.failing_calls = [good_calls] })
+  result = run_command(arguments)
+  unused = main_host().edit_disk(disk => replace(edit disk.failing_calls, []))
+  if unused.is_empty() { result } else { none }
+}
+
+test "whichever call to the disk fails, a run saves all of its files or none" with scenarios {
+  set_time_limit(120s)
+  arguments = "{each("-g easy", "--book easy:1")} -s 1 -o club"
+  earlier_count = each(0, 1, 3)
+  with_tool(() => {
+    paths = run_command(arguments).stdout.lines().map(line => "{line}")
+    wanted = all_files()
+    before = Map.of(paths.first_items(earlier_count), path => (path, copy "old {path}".bytes))
+    var good_calls = 0
+    while run_with_fault(arguments, before, good_calls) is some(result) {
+      after = all_files()
+      if result.exit_code == 0 {
+        expect result.stdout == printing(paths).stdout
+        for path in paths { expect after.get(path) == wanted.get(path) }
+        for path, _ in after { expect paths.has(path) or result.stderr.contains(path) }
+      } else {
+        expect result.exit_code == 1 and result.stdout == ""
+        expect (paths + ["club"]).any(path => result.stderr.contains("\"{path}\": "))
+        expect after.keys().sorted() == before.keys().sorted()
+        for path, contents in before { expect after.get(path) == contents }
+      }
+
+      good_calls += 1
+    }
+
+    expect good_calls > paths.size
   })
 }
