@@ -23,6 +23,7 @@
     cousin.
 11. With my cousins, the names and ages on every puzzle, hint and answer are mine, and no lettering
     overlaps or leaves its space.
+12. A run that can't save all of its files leaves the earlier ones as they were, and no new file.
 
 ## Other rules
 - A habit of passing beside a brother or sister is printed with that cousin's name and a side.
@@ -40,8 +41,11 @@
   still to be crossed out.
 - A seed is any number from 0 to 2^64 - 1. It gives an unrelated puzzle at each grade, and the same
   one on either paper.
-- The output folder is made if it's missing, and sheets of the same name are replaced. The answer is
-  saved first.
+- The output folder is made if it's missing, and stays even if nothing can be saved in it.
+- A link, a pipe or a read-only file in a sheet's place isn't replaced, so the run fails.
+- The answer is saved first, so a run that's killed leaves no puzzle without its own.
+- If the disk won't let a run put an earlier file back, or remove a spare one, the run says which. It
+  still exits with 0 if all of its own files were saved.
 - A book's plan has no spaces, signs or empty parts, and its grades are in lower case.
 - A book's answers are saved first, then its hints, and then its puzzles.
 - The teaching page follows `--paper`, and has no grade or drawing number. The cousins in its

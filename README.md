@@ -13,7 +13,12 @@ Build it with `stet build`, and then:
 
 For one puzzle, it saves two A4 sheets and prints their paths: `dumpling-GRADE-SEED.svg`, and
 `dumpling-GRADE-SEED-answer.svg`, which also has a worked solution. Print them from a browser. It
-exits with 2 for a wrong option, and with 1 if it can't save.
+exits with 2 for a wrong option.
+
+A run replaces files of the same name. If it can't save one of its files, it exits with 1, names that
+file and prints no paths, and it leaves the earlier files as they were, and no new file. That isn't
+promised of a run that's killed or loses power. One of those may leave some of its files missing, and
+spare ones with `.new-` or `.old-` in their names. Run it again, and delete the spare ones.
 
 | Grade | Given | The hardest deduction needed |
 |-|-|-|
@@ -94,6 +99,8 @@ that a run finishes, or that a deduction finds all that it could.
 - That Chromium prints each sheet on one A4 page, alone or in a book of 50. No other browser has been
   tried.
 - That sheets and books land in the named folder, even if it's reached through a link.
+- That a run saves all of its files or none. Each of its calls to a simulated disk is made to fail in
+  turn. A real disk is tried with a limit on size, and a folder, a pipe or a link in each file's place.
 - That the sheets show the puzzle and its answer faithfully, that the hints are true and a nudge
   gives nothing away, and that the program's deductions are the ones in the table above. These
   scripts in test/ read the saved files, and share no code with the program. They need python3.
@@ -120,4 +127,4 @@ The rules are in src/seating, habit, puzzle and uniqueness. The pencil solver is
 prospects, deduction, working and explain, and story has the terms for its proofs. Puzzles are made
 by family, draft, spoiler and incident, and cousins reads your own list. A book is planned by contents
 and put together by book, and its hints are worded by kind, nudge, supposition, argument and reasons.
-The rest draws and binds the sheets.
+Only saving touches the disk. The rest draws and binds the sheets.

@@ -4,3 +4,6 @@ stet 55 sha384:26ddffcae810c9e652173bd82c143449b901fbec22662ef3d37be99e9c436ea6b
 // Don't list the whole current folder: a link in it could then not be the output folder.
 limits src/main.stet
   may edit $--out, dumpling-*.svg, dumpling-book-*.html
+
+  // Saving anywhere else could leave one run's answers beside another's puzzles.
+  only src/saving may use files

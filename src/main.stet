@@ -9,6 +9,7 @@ import ./cousins { Cousins }
 import ./deduction { Grade }
 import ./incident { generate }
 import ./puzzle_sheet
+import ./saving { File, save_all }
 
 // Draws a logic puzzle about nine cousins and the last dumpling, and its answer, as SVG.
 data Options {
@@ -50,16 +51,11 @@ fn save_sheets(grade: Grade, seed: u64, cousins: Cousins?, paper: Paper, folder:
   made = generate(seed, grade).attended_by(cousins)
   puzzle = puzzle_sheet.draw(made.verified.puzzle, made.family, seed, made.grade, paper)
   answer = answer_sheet.draw(made, paper)
-
-  // The answer is saved first, so that a run that's cut short leaves no puzzle without one.
   name = "dumpling-{made.grade.name}-{seed}"
-  puzzle_path: Path = "{folder}/{name}.svg"
-  answer_path: Path = "{folder}/{name}-answer.svg"
-  io.make_folders(folder)
-  io.save(answer_path, svg_file(answer))
-  io.save(puzzle_path, svg_file(puzzle))
-  Console.print("{puzzle_path}")
-  Console.print("{answer_path}")
+  save_and_print(folder, "svg", [
+    File { name, text: svg_file(puzzle) },
+    File { name: "{name}-answer", text: svg_file(answer) },
+  ])
 }
 
 fn save_book(contents: Contents, seed: u64, cousins: Cousins?, paper: Paper, folder: Path) {
@@ -70,16 +66,15 @@ fn save_book(contents: Contents, seed: u64, cousins: Cousins?, paper: Paper, fol
 
   book = Book.draw(drawings, cousins, paper)
   name = "dumpling-book-{seed}"
-  puzzles_path: Path = "{folder}/{name}.html"
-  hints_path: Path = "{folder}/{name}-hints.html"
-  answers_path: Path = "{folder}/{name}-answers.html"
-  io.make_folders(folder)
-  io.save(answers_path, book.answers)
-  io.save(hints_path, book.hints)
-  io.save(puzzles_path, book.puzzles)  // Last, for the same reason as a single puzzle.
-  Console.print("{puzzles_path}")
-  Console.print("{hints_path}")
-  Console.print("{answers_path}")
+  save_and_print(folder, "html", [
+    File { name, text: book.puzzles },
+    File { name: "{name}-hints", text: book.hints },
+    File { name: "{name}-answers", text: book.answers },
+  ])
+}
+
+fn save_and_print(folder: Path, extension: Str, files: [File]) {
+  for path in save_all(folder, extension, files) { Console.print("{path}") }
 }
 
 fn main() -> u8 {

@@ -323,11 +323,10 @@ fn run_with_fault(arguments: Str, files: Map<Text, List<u8>>, good_calls: Int) -
 test "whichever call to the disk fails, a run saves all of its files or none" with scenarios {
   set_time_limit(120s)
   arguments = "{each("-g easy", "--book easy:1")} -s 1 -o club"
-  earlier_count = each(0, 1, 3)
   with_tool(() => {
     paths = run_command(arguments).stdout.lines().map(line => "{line}")
     wanted = all_files()
-    before = Map.of(paths.first_items(earlier_count), path => (path, copy "old {path}".bytes))
+    before = Map.of(paths[1..], path => (path, copy "old {path}".bytes))
     var good_calls = 0
     while run_with_fault(arguments, before, good_calls) is some(result) {
       after = all_files()
@@ -346,5 +345,23 @@ test "whichever call to the disk fails, a run saves all of its files or none" wi
     }
 
     expect good_calls > paths.size
+  })
+}
+
+test "two runs can save the same files at once" with scenarios {
+  with_tool(() => {
+    expect run_command("-s 1 --paper white").exit_code == 0
+    scenarios.check_concurrent("-s 1", "-s 1")
+  })
+}
+
+test "a run that's killed leaves no puzzle without its own answer" with scenarios {
+  with_tool(() => {
+    expect run_command("-s 1 --paper white").exit_code == 0
+    simulate(only: [:crash], () => { _ = run_command("-s 1") })
+    if read_file("dumpling-easy-1.svg") is some(puzzle) {
+      white = `height="297" fill="#ffffff"`
+      expect saved("dumpling-easy-1-answer.svg").contains(white) == puzzle.contains(white)
+    }
   })
 }
