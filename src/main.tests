@@ -245,6 +245,8 @@ test "a book has my cousins on the sheets and the hints, and its usual first pag
 
 test "a list that can't be used exits with 2, says why and saves nothing" with scenarios {
   letters = "has to be 2 to 9 letters, from A to Z or the accented letters of Latin-1"
+  twins = "are the same, and a habit has to tell who is younger, "
+    + "so give one of them the nearest age that's free"
   book = each("", " --book easy:2")
   (right, wrong, message) = each(
     (",Charlotte:she:19", "", "there have to be nine people, and the list has 8"),
@@ -253,7 +255,8 @@ test "a list that can't be used exits with 2, says why and saves nothing" with s
     ("Tom", "T0m", "the name T0m {letters}"),
     ("Tom:he", "Tom:it", "the name Tom has to be followed by he or she"),
     (":41", ":100", "the age of Priya has to be a whole number from 1 to 99"),
-    (":41", ":9", "the ages of Priya and Tom are the same, and a habit has to tell who is younger"),
+    (":41", ":9", "the ages of Priya and Tom {twins}"),
+    ("Mina:she:15", "Mina:she:12", "the ages of Zoë and Mina {twins}"),
     ("Priya", "Tom", "two people are named Tom, and a habit has to tell them apart"),
   )
   with_tool(() => {
