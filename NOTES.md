@@ -1,9 +1,7 @@
 # Notes
 
 ## Open questions
-- Should twins be let in? Two cousins of one age are refused for now. Every puzzle has a habit that
-  picks the younger or the elder of two, which couldn't be read for them, and the list is in any
-  order, so it doesn't say who was born first. Giving one of them an extra year gets round it.
+None.
 
 ## What must always hold
 1. Exactly one seating fits what's printed on the puzzle sheet, and it's the one on the answer.

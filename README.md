@@ -49,8 +49,8 @@ one puzzle or a book.
 
 A name has 2 to 9 letters, from A to Z or the accented letters of Latin-1, and is printed as typed. An
 age is a whole number from 1 to 99. No two may have the same name or the same age, since the habits go
-by both, so give one of a pair of twins an extra year. For a list that can't be used, it says what's
-wrong, saves nothing and exits with 2.
+by both, so give one of a pair of twins the nearest age that's free. For a list that can't be used, it
+says what's wrong, saves nothing and exits with 2.
 
 A grade and drawing number give the same puzzle as without the option, with your eldest in place of
 its eldest, and so on down. Who is whose brother or sister is still made up.

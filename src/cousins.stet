@@ -35,8 +35,7 @@ pub Mistake is Shown {
       :wrong_pronoun(name) => "the name {name} has to be followed by he or she"
       :wrong_age(name) => "the age of {name} has to be a whole number from 1 to 99"
       :same_name(name) => "two people are named {name}, and a habit has to tell them apart"
-      :same_age(a, b) =>
-        "the ages of {a} and {b} are the same, and a habit has to tell who is younger"
+      :same_age(a, b) => "the ages of {a} and {b} are the same, and a habit has to tell who is younger, so give one of them the nearest age that's free"
     }
   }
 }

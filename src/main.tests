@@ -256,7 +256,7 @@ test "a list that can't be used exits with 2, says why and saves nothing" with s
     ("Tom:he", "Tom:it", "the name Tom has to be followed by he or she"),
     (":41", ":100", "the age of Priya has to be a whole number from 1 to 99"),
     (":41", ":9", "the ages of Priya and Tom {twins}"),
-    ("Mina:she:15", "Mina:she:12", "the ages of Zoë and Mina {twins}"),
+    ("Mina:she:15", "Mina:she:12", "the ages of \"Zoë\" and Mina {twins}"),
     ("Priya", "Tom", "two people are named Tom, and a habit has to tell them apart"),
   )
   with_tool(() => {
