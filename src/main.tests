@@ -368,3 +368,34 @@ test "a run that's killed leaves no puzzle without its own answer" with scenario
     }
   })
 }
+
+// The list with these in place of Zoë and Charlotte.
+fn ours_with(third: Str, ninth: Str) -> Text {
+  ours.replace("Zoë", third).replace("Charlotte", ninth)
+}
+
+test "accents that are characters of their own give the same files" with scenarios {
+  job = each("--grade hard --seed 17", "--book easy:1 --seed 1")
+  with_tool(() => {
+    usual = run_command("--cousins {ours_with("Zoë", "Frédérica")} {job}")
+    files = all_files()
+    expect usual.exit_code == 0
+    expect run_command("--cousins {ours_with("Zoe\u{308}", "Fre\u{301}de\u{301}rica")} {job}")
+      == usual
+    expect all_files() == files
+  })
+}
+
+test "a name is refused in the same words, however its accents were typed" with scenarios {
+  (usual, pasted, reason) = each(
+    ("Zoë", "Zoe\u{308}", "two people are named"),
+    ("Tomáš", "Toma\u{301}s\u{30c}", "Latin-1"),
+    ("Frédérique", "Fre\u{301}de\u{301}rique", "2 to 9 letters"),
+    ("É", "E\u{301}", "2 to 9 letters"),
+  )
+  with_tool(() => {
+    result = run_command("--cousins {ours_with("Zoë", usual)} --seed 1")
+    expect result.exit_code == 2 and result.stdout == "" and result.stderr.contains(reason)
+    expect run_command("--cousins {ours_with("Zoë", pasted)} --seed 1") == result
+  })
+}
