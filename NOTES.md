@@ -22,6 +22,7 @@ None.
 11. With my cousins, the names and ages on every puzzle, hint and answer are mine, and no lettering
     overlaps or leaves its space.
 12. A run that can't save all of its files leaves the earlier ones as they were, and no new file.
+13. A name is the same name, however its accents were typed.
 
 ## Other rules
 - A habit of passing beside a brother or sister is printed with that cousin's name and a side.
@@ -55,8 +56,8 @@ None.
 - A list of cousins has no spaces or signs, and `he` and `she` are in lower case.
 - Two of my cousins can't have one name, even in different cases, since a habit that named one would
   read two ways. An accent makes a different name.
-- Latin-1's letters are À to ÿ, with Æ, Ð, Ø, Þ and ß. An accent that's typed as a character of its
-  own isn't a letter.
+- Latin-1's letters are À to ÿ, with Æ, Ð, Ø, Þ and ß. Two spellings are one name if Unicode says
+  so (NFC). So the Kelvin sign is a K, but an O with a stroke typed after it isn't an Ø.
 - A name keeps its small first letter even at the start of a sentence.
 - Where an answer lists cousins by initial, one of mine is named in full if the initial is a small
   letter, an I, or another cousin's too. Case and accents don't tell initials apart.

@@ -47,10 +47,11 @@ one puzzle or a book.
 
     tmp/main --cousins Priya:she:41,Tom:he:9,Zoë:she:12,Alexander:he:38,Mina:she:15,Rafael:he:22,Wen:she:30,Oscar:he:7,Charlotte:she:19
 
-A name has 2 to 9 letters, from A to Z or the accented letters of Latin-1, and is printed as typed. An
-age is a whole number from 1 to 99. No two may have the same name or the same age, since the habits go
-by both, so give one of a pair of twins the nearest age that's free. For a list that can't be used, it
-says what's wrong, saves nothing and exits with 2.
+A name has 2 to 9 letters, from A to Z or the accented letters of Latin-1, and is printed as typed. A
+letter and an accent after it, as in pasted text, count as the one accented letter. An age is a whole
+number from 1 to 99. No two may have the same name or the same age, since the habits go by both, so
+give one of a pair of twins the nearest age that's free. For a list that can't be used, it says what's
+wrong, saves nothing and exits with 2.
 
 A grade and drawing number give the same puzzle as without the option, with your eldest in place of
 its eldest, and so on down. Who is whose brother or sister is still made up.
@@ -79,7 +80,8 @@ its eldest, and so on down. Who is whose brother or sister is still made up.
   largest seed.
 - All nine of your cousins are kept, eldest first, and no two have the same age or exactly the same
   name. Nine are refused only if two share an age or a name, counting Tom and TOM as one name. That
-  Tom and TOM are in fact refused is only tested.
+  Tom and TOM are in fact refused is only tested, and so is that a name is the same however its accents
+  were typed.
 - Your cousins take the made-up ones' places, eldest for eldest, with their own names, pronouns and
   ages. The puzzle, its answer and who is whose sibling stay as they were.
 

@@ -43,7 +43,8 @@ pub Mistake is Shown {
 pub fn Cousins.read(list: Str) -> Cousins {
   var guests = List<Guest>()
   if not list.is_empty() {
-    for entry in list.split(',') { guests.push(read_guest(entry)) }
+    // In pasted text, an accent can be a character of its own, after its letter.
+    for entry in unicode.nfc(list).split(',') { guests.push(read_guest(entry)) }
   }
 
   Cousins.of(guests)

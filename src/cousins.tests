@@ -20,8 +20,22 @@ test "a name is kept as typed, and its length is in letters" {
 }
 
 test "a name that's too short, too long or not all letters is refused" {
-  name = each("", "T", "É", "Alexandros", "T0m", " Tom", "Jo-Ann", "D’Arcy", "Zoe\u{308}", "<b>")
+  name = each("", "T", "É", "Alexandros", "T0m", " Tom", "Jo-Ann", "D’Arcy", "<b>")
   expect with_ninth("{name}:he:9") fails Mistake.wrong_name(_)
+}
+
+test "an accent is refused unless it makes a letter of Latin-1 with the one before it" {
+  name = each("\u{308}Zoe", "Zoe\u{308}\u{308}", "Zoë\u{301}", "Spin\u{308}al", "Mas\u{30c}a")
+  expect with_ninth("{name}:he:9") fails Mistake.wrong_name(_)
+}
+
+test "each accented letter of Latin-1 is one letter, however it's typed" {
+  letter = each("ÀÁÂÃÄÅÇÈÉÊËÌÍÎÏÑÒÓÔÕÖÙÚÛÜÝàáâãäåçèéêëìíîïñòóôõöùúûüýÿ".char_list())
+  usual = "{letter}"
+  pasted = unicode.nfd(usual)
+  expect pasted.char_count() == 2
+  expect with_ninth("{pasted.repeat(8)}{usual}:he:99").guests[0].name == usual.repeat(9)
+  expect with_ninth("{pasted.repeat(10)}:he:99") fails Mistake.wrong_name(_)
 }
 
 test "the letters are A to Z and those of Latin-1, in either case" {
@@ -59,5 +73,5 @@ test "there have to be nine" {
 test "two of one age or one name are refused" {
   expect with_ninth("Tom:he:41") fails Mistake.same_age("Priya", "Tom")
   expect with_ninth("Tom:he:07") fails Mistake.same_age("Oscar", "Tom")
-  expect with_ninth("{each("Wen", "wen", "ZOË")}:he:9") fails Mistake.same_name(_)
+  expect with_ninth("{each("Wen", "wen", "ZOË", "ZOE\u{308}")}:he:9") fails Mistake.same_name(_)
 }
