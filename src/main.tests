@@ -399,3 +399,13 @@ test "a name is refused in the same words, however its accents were typed" with 
     expect run_command("--cousins {ours_with("Zoë", pasted)} --seed 1") == result
   })
 }
+
+test "Desmond is made smaller on his chair, whether he's made up or mine" with scenarios {
+  mine = ours.replace("Priya:she", "Desmond:he")
+  arguments = each("-s 47", "--cousins {mine} --grade hard --seed 17")
+  with_tool(() => {
+    answer = saved(run_command(arguments).stdout.lines()[1])
+    on_chair = answer.lines().filter(line => line.contains("middle") and line.contains(">Desmond<"))
+    expect on_chair.size == 1 and on_chair[0].contains(`font-size="3.16"`)
+  })
+}
