@@ -1,4 +1,6 @@
 import random
+import ./family { Family }
+import ./lettering { bold_width }
 
 fn passes_of_some_route(edit rng: random.Rng) -> List<Arrow> {
   var route: Route = [first_chair, 1, 2, 3, 4, 5, 6, 7, 8]
@@ -48,4 +50,33 @@ test "every arrow has room for a label, and is measured the shorter way round" {
   var canvas = Canvas(:blue)
   draw_measured_arrows(edit canvas, [Arrow { from: 0, to }])
   expect canvas.svg("").xml().contains(if to <= 4 { ">{to} LEFT<" } else { ">{9 - to} RIGHT<" })
+}
+
+// The bare paper between a name, as it's drawn on this chair, and where the eater's ring would be.
+fn gap_to_ring(name: Str, chair: Chair) -> F64 {
+  var canvas = Canvas(:blue)
+  write_name(edit canvas, chair, name)
+  svg = canvas.svg("").xml()
+  size = svg.cut_text(`font-size="`).1?.cut('"').0.to_float() else panic("it has a size")
+
+  // A tail or an accent reaches 0.57 of the size from the middle. The ring's inner edge is at 7.65.
+  7.65 - (bold_width(name, size) / 2.0).hypot(0.57 * size)
+}
+
+test "every made-up name stands clear of the eater's ring, on any chair" {
+  var names = Set<Text>(), rng = random.new(1)
+  for _ in 0..200 {
+    names.extend(Family.draw(edit rng).people.map(person => copy person.name))
+  }
+
+  expect names.size == 72
+  chair = each(0..table_size)
+  expect names.keys().filter(name => gap_to_ring(name, chair) < 0.15) == []
+}
+
+test "any name of mine stands clear of the eater's ring" (seed: u64, chair: Chair) {
+  var rng = random.new(seed)
+  letters = "ABCDEFGHIJKLMNOPQRSTUVWXYZabcdefghijklmnopqrstuvwxyzÅÆÉÍØÞßæçëíøý".char_list()
+  name = List.filled_by(rng.between(2, 9), _ => "{letters[rng.below(letters.size)]}").join("")
+  expect gap_to_ring(name, chair) >= 0.15
 }

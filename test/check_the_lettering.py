@@ -6,7 +6,7 @@ import ink
 from sheet import RED, distance_from, drawings, saved_sheets
 
 # More seeds with a crowded plan, on the puzzle or on the answer.
-CROWDED = [158, 380, 1106]
+CROWDED = [47, 158, 380, 1106]
 
 
 def faults_on_table(sheet):
@@ -33,7 +33,9 @@ def faults_on_table(sheet):
 faults = []
 for grade, seed in drawings([*range(40), *CROWDED]):
     with saved_sheets(grade, seed) as sheets:
-        for kind, sheet in zip(("puzzle", "answer"), sheets):
-            faults += [f"{grade} {kind} {seed}: {fault}"
-                       for fault in (*ink.faults_in_lettering(sheet), *faults_on_table(sheet))]
+        puzzle, answer = sheets
+        for kind, sheet in (("puzzle", puzzle), ("answer", answer)):
+            faults += [f"{grade} {kind} {seed}: {fault}" for fault in (
+                *ink.faults_in_lettering(sheet), *ink.faults_on_chairs(sheet, puzzle.cousins()),
+                *faults_on_table(sheet))]
 assert not faults, "\n".join([*faults, f"{len(faults)} faults"])

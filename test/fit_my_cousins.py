@@ -1,7 +1,5 @@
 #!/usr/bin/env python3
 """Checks that with --cousins, no lettering overlaps or leaves its space, however wide the names are."""
-import math
-
 import ink
 from book import Page, books, sheet
 from families import FAMILIES, eldest_first
@@ -14,14 +12,9 @@ def strays(texts, left, top, right, bottom):
 
 
 def faults_on_either(page, names):
-    """A name on the plan is inside its chair, and inside the eater's ring."""
     yield from ink.faults_in_lettering(page)
     yield from strays(page.texts_within(110, 0, 210, 36), 111, 8.5, 199, 32.8)
-    for text in page.texts:
-        if text.words in names and math.dist(text.at, page.center) < 55:
-            radius = min(circle.radius for circle in page.circles if math.dist(circle.center, text.at) < 0.1)
-            if max(abs(corner - complex(*text.at)) for corner in ink.letters(text)) > radius - 0.25:
-                yield f"{text.words} leaves its chair"
+    yield from ink.faults_on_chairs(page, names)
 
 
 def faults_on_puzzle(puzzle):

@@ -66,3 +66,12 @@ def faults_in_lettering(sheet):
                 break
             if touch(outline, other):
                 yield f"{words} touches {other_words}"
+
+
+def faults_on_chairs(sheet, names):
+    """A name on the plan is inside its chair, and inside the eater's ring."""
+    for text in sheet.texts:
+        if text.words in names and math.dist(text.at, sheet.center) < 55:
+            radius = min(circle.radius for circle in sheet.circles if math.dist(circle.center, text.at) < 0.1)
+            if max(abs(corner - complex(*text.at)) for corner in letters(text)) > radius - 0.25:
+                yield f"{text.words} leaves its chair"
