@@ -111,12 +111,12 @@ that a run finishes, or that a deduction finds all that it could.
 |-|-|-|
 | solve_from_sheet.py | 10 | By the printed notes, habits and arrows, just one seating fits. The answer's plan and words show it, and the puzzle's plan doesn't name its eater. |
 | check_the_clues.py | 25 | Each ring, cross and measurement agrees with the plan. The family follows NOTES.md, and no extra name is given. No printed habit is bound to point at chair 1. |
-| check_the_lettering.py | 43 | No words touch each other or the border. A label on the table touches no bowl or red arrow, except that a pass's number sits on its own arrow. |
+| check_the_lettering.py | 44 | No words touch each other or the border, and no name touches its chair's edge or the eater's ring. A label on the table touches no bowl or red arrow, except that a pass's number sits on its own arrow. |
 | grade_from_sheet.py | 20 | A second pencil solver finds the same answer and grade, and is stuck with 30 cells or more at the easier ones. |
 | follow_the_working.py | 40 | Each step's words follow from the reader's grids for the reason given, its stars and gains are right, and the last leaves the answer. |
 | check_the_book.py | 20 | The hints have the answer's steps, numbers and stars, and no step is split. A nudge has a taught name, and chairs or cousins but not both. The new pages' words are no smaller than the habits, and touch neither each other nor the border. In a book of 50, each puzzle and answer is as it's drawn alone. |
 | follow_the_reasons.py | 40 | Each sentence of the reasons is true of the reader's grids, and each open case has its line. A step crosses out just what its words rule out, and leaves the grids as the answer's step does. |
-| seat_my_cousins.py | 8 | For seven lists of cousins, a book has the same drawings, habits, steps and reasons as without them, with their names, ages and pronouns. Without them, its pages are as they were before there was such an option, apart from a puzzle that showed its eater. |
+| seat_my_cousins.py | 8 | For seven lists of cousins, a book has the same drawings, habits, steps and reasons as without them, with their names, ages and pronouns. Without them, its pages are as they were before there was such an option, apart from a puzzle that showed its eater, and the size of Desmond on a chair. |
 | fit_my_cousins.py | 10 | For the same lists, which have the widest and the tallest names there can be, no words touch each other, or leave their chair, row, box or column. |
 
 The teaching page's examples were checked only by reading them.

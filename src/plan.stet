@@ -74,12 +74,8 @@ fn draw_left_marker(edit canvas: Canvas) {
 // This keeps a name's tails and accents inside the ring that the eater's chair has.
 const name_room = 14.4
 
-// The one made-up name that's wider. Its ends are plain uprights, so it just clears the ring.
-const widest_made_up_name = "Desmond"
-
 pub fn write_name(edit canvas: Canvas, chair: Chair, name: Str) {
-  room = if name == widest_made_up_name { 2.0 * seat_radius } else { name_room }
-  canvas.label(seat(chair), name, Style { size: 3.4, tone: :pencil }.for_name(name, room))
+  canvas.label(seat(chair), name, Style { size: 3.4, tone: :pencil }.for_name(name, name_room))
 }
 
 pub fn draw_measured_arrows(edit canvas: Canvas, arrows: [Arrow]) {

@@ -93,8 +93,11 @@ class Sheet:
         return min(CHAIRS, key=lambda chair: math.dist(point, self.bowls[chair]))
 
     def seated(self):
+        """A name is in the middle of its seat, whatever its size."""
+        seats = [circle.center for circle in self.circles
+                 if circle.radius > 8 and 40 < math.dist(circle.center, self.center) < 55]
         return {self.chair_near(text.at): text.words for text in self.texts
-                if text.size == 3.4 and math.dist(text.at, self.center) < 55}
+                if any(math.dist(text.at, seat) < 0.1 for seat in seats)}
 
     def arrow(self, line):
         """The line has to end in a head that points onward. Only a red line has a red head."""
