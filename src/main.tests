@@ -352,6 +352,7 @@ test "whichever call to the disk fails, a run saves all of its files or none" wi
 }
 
 test "two runs can save the same files at once" with scenarios {
+  set_time_limit(120s)
   with_tool(() => {
     expect run_command("-s 1 --paper white").exit_code == 0
     scenarios.check_concurrent("-s 1", "-s 1")
