@@ -116,7 +116,7 @@ that a run finishes, or that a deduction finds all that it could.
 | follow_the_working.py | 40 | Each step's words follow from the reader's grids for the reason given, its stars and gains are right, and the last leaves the answer. |
 | check_the_book.py | 20 | The hints have the answer's steps, numbers and stars, and no step is split. A nudge has a taught name, and chairs or cousins but not both. The new pages' words are no smaller than the habits, and touch neither each other nor the border. In a book of 50, each puzzle and answer is as it's drawn alone. |
 | follow_the_reasons.py | 40 | Each sentence of the reasons is true of the reader's grids, and each open case has its line. A step crosses out just what its words rule out, and leaves the grids as the answer's step does. |
-| seat_my_cousins.py | 8 | For seven lists of cousins, a book has the same drawings, habits, steps and reasons as without them, with their names, ages and pronouns. Without them, its pages are as they were before there was such an option, apart from a puzzle that showed its eater, and the size of Desmond on a chair. |
+| seat_my_cousins.py | 8 | For seven lists of cousins, a book has the same drawings, habits, steps and reasons as without them, with their names, ages and pronouns. |
 | fit_my_cousins.py | 10 | For the same lists, which have the widest and the tallest names there can be, no words touch each other, or leave their chair, row, box or column. |
 
 The teaching page's examples were checked only by reading them.

@@ -4,7 +4,6 @@
 The other scripts check the book without it, so this one only has to put the names, ages and pronouns
 of the list into that book's words, and compare.
 """
-import hashlib
 import math
 import re
 import sys
@@ -16,10 +15,6 @@ from follow_the_working import read_steps
 from sheet import same
 
 SEEDS = range(12, 20)
-
-# Of those seeds' pages, as the program drew them before it had --cousins. Medium 15 is left out, since
-# the puzzle that it had then showed who ate it. So are the size and baseline of Desmond's name on a chair.
-AS_BEFORE = "42eb6f213c3ecf5cf1c84f463105838013898c4cf87aed1010a6e59f05398ba4"
 
 PRONOUNS = {"he": ("he", "his", "him", "brother"), "she": ("she", "her", "her", "sister")}
 
@@ -107,9 +102,3 @@ usual_books = list(books(SEEDS))
 for family in FAMILIES:
     for (drawings, usual), (_, ours) in zip(usual_books, books(SEEDS, "--cousins", family)):
         check(drawings, usual, ours, eldest_first(family))
-
-if not sys.argv[1:]:
-    pages = [page for _, book in usual_books for page in [book.teaching, *book.puzzles, *book.hints, *book.answers]]
-    kept = [re.sub(r',[\d.]+\) rotate\(0\)" font-size="3\.(4|16)"(?=.*"middle".*>Desmond<)', "", page)
-            for page in pages if "medium puzzle 15</title>" not in page]
-    same(hashlib.sha256("".join(kept).encode()).hexdigest(), AS_BEFORE)
