@@ -1,12 +1,12 @@
 // Argues one case of a step: where a habit could send the plate, what it would force, or why it
 // fails. As in a habit, no pronoun for its owner comes after another cousin's name.
-import ./explain { chairs, listed, names }
 import ./family { Family, Gender, Person, chair_number }
 import ./grid { Grid, Line, RowOrColumn, lines_where }
 import ./marks { eaten }
 import ./puzzle { first_chair }
 import ./seating { chair_along, table_size }
 import ./supposition { Supposition }
+import ./wording { chairs, listed, names, pass_cell }
 
 // A longer list is given by what it leaves out.
 const longest_list = 5
@@ -32,14 +32,16 @@ pub fn weigh(case: Supposition, family: Family) -> Text {
 // Why the plate can't go to some of these chairs. A known arrow speaks for itself.
 fn objections(case: Supposition, aims: [Line], gender: Gender) -> Text {
   if case.marks.arrow_from(case.chair) is not none { return "" }
-  from = chair_number(case.chair)
   others = aims.filter(to => to != case.chair)
   crossed = others.filter(to => to != first_chair and not case.marks.passes.is_open(case.chair, to))
   var found = List<Text>()
-  if aims.has(case.chair) { found.push("{from} is {gender.possessive} own chair") }
+  if aims.has(case.chair) {
+    found.push("{chair_number(case.chair)} is {gender.possessive} own chair")
+  }
+
   if others.has(first_chair) { found.push("nobody passes to {chair_number(first_chair)}") }
   if not crossed.is_empty() {
-    cells = listed(crossed.map(to => "{from}→{chair_number(to)}"), "and")
+    cells = listed(crossed.map(to => pass_cell(case.chair, to)), "and")
     found.push("{cells} {if crossed.size == 1 { "is" } else { "are" }} crossed out")
   }
 
@@ -78,7 +80,7 @@ pub fn force(case: Supposition, left: Grid, family: Family) -> Text {
   for line in lines {
     facts.push_unique(match line {
       :row(cousin) => "{family.name(cousin)} {whereabouts(found.seats, cousin)}"
-      :column(chair) => "{sitters(found.seats, chair, family)} in {chair_number(chair)}"
+      :column(chair) => "{some_sitters(found.seats, chair, family)} in {chair_number(chair)}"
     })
   }
 
@@ -159,7 +161,7 @@ fn premise(case: Supposition, family: Family) -> Text {
   facts = clauses(
     named(case).map(cousin => "{family.name(cousin)} is {whereabouts(seats, cousin)}")
       + compared(case)
-        .map(chair => "chair {chair_number(chair)} holds {sitters(seats, chair, family)}")
+        .map(chair => "chair {chair_number(chair)} holds {some_sitters(seats, chair, family)}")
   )
   if seats != case.marks.seats { return "Then {facts}." }
 
@@ -199,7 +201,7 @@ fn some_chairs(these: [Line], lead: Str, lead_to_rest: Str) -> Text {
   "{lead_to_rest}{chairs(rest, "or")}"
 }
 
-fn sitters(seats: Grid, chair: Line, family: Family) -> Text {
+fn some_sitters(seats: Grid, chair: Line, family: Family) -> Text {
   rest = left_out(seats.open_rows(chair)) else return names(seats.open_rows(chair), "or", family)
   "anyone but {names(rest, "or", family)}"
 }

@@ -4,6 +4,7 @@ import ./family { Family, chair_number }
 import ./grid { Grid, Line, RowOrColumn, lines_where }
 import ./marks { Marks, eaten }
 import ./seating { Chair, table_size }
+import ./wording { chairs, listed, names, options, pass_cell }
 import ./working { Step }
 
 pub fn stars(grade: Grade) -> Text { "*".repeat(Int(grade)) }
@@ -21,18 +22,21 @@ pub fn reasoning(step: Step, family: Family) -> Text {
       act = if start == eaten { "eat it" } else { "pass to {chair_number(start)}" }
       "Chair {chair_number(chair)} can’t {act}, or someone would be missed."
     }
-    :follow_habit(chair) => "By habit, {sitters(before, chair, family)} in {chair_number(chair)} {options(struck, chair)}."
-    :match_arrow(chair) => "Only {sitters(struck, chair, family)} could {arrow(before, chair)}."
-    :read_back(chair) =>
-      "For {sitters(before, chair, family)} to {arrow(before, chair)}, {seat_news(step, family)}."
+    :follow_habit(chair) => "By habit, {sitters_briefly(before, chair, family)} in {chair_number(chair)} {options(struck, chair)}."
+    :match_arrow(chair) =>
+      "Only {sitters_briefly(struck, chair, family)} could {arrow(before, chair)}."
+    :read_back(chair) => "For {sitters_briefly(before, chair, family)} to {arrow(before, chair)}, {seat_news(step, family)}."
     :cross_check(chair) => {
       var left = List<Text>()
-      if struck.seats != before.seats { left.push("holds {sitters(struck, chair, family)}") }
+      if struck.seats != before.seats {
+        left.push("holds {sitters_briefly(struck, chair, family)}")
+      }
+
       if struck.passes != before.passes { left.push(options(struck, chair)) }
       "Match habits to open passes: chair {chair_number(chair)} {listed(left, "and")}."
     }
     :look_ahead(chair) => {
-      sitter = "{sitters(before, chair, family)} in {chair_number(chair)}"
+      sitter = "{sitters_briefly(before, chair, family)} in {chair_number(chair)}"
       "{sitter} {options(before, chair)}, so {seat_news(step, family)}."
     }
     :two_cousins(a, b) => {
@@ -44,7 +48,7 @@ pub fn reasoning(step: Step, family: Family) -> Text {
       "Chairs {chairs([a, b], "and")} have only {sharers}, who therefore sit nowhere else."
     }
     :whoever_sits(chair) => {
-      cases = "Chair {chair_number(chair)} holds {sitters(before, chair, family)}"
+      cases = "Chair {chair_number(chair)} holds {sitters_briefly(before, chair, family)}"
       "{cases}. Whichever habit applies, {seat_news(step, family)}."
     }
     :wherever_sits(cousin) => {
@@ -67,8 +71,7 @@ pub fn gains(step: Step, family: Family) -> List<Text> {
   for chair in 0..table_size {
     if step.before.passes.only_column(chair) is none
         and after.passes.only_column(chair) is some(to) {
-      from = chair_number(chair)
-      found.push(if to == eaten { "{from} ate it" } else { "{from}→{chair_number(to)}" })
+      found.push(if to == eaten { "{chair_number(chair)} ate it" } else { pass_cell(chair, to) })
     }
   }
 
@@ -135,7 +138,7 @@ fn chair_fact(chair: Chair, left: [Line], lost: [Line], family: Family, naming: 
   "{subject} can’t hold {cousins(lost, "or", family, naming)}"
 }
 
-fn sitters(marks: Marks, chair: Chair, family: Family) -> Text {
+fn sitters_briefly(marks: Marks, chair: Chair, family: Family) -> Text {
   cousins(marks.seats.open_rows(chair), "or", family)
 }
 
@@ -143,28 +146,8 @@ fn arrow(marks: Marks, from: Chair) -> Text {
   "pass from {chair_number(from)} to {chairs(marks.passes.open_columns(from), "or")}"
 }
 
-pub fn options(marks: Marks, from: Chair) -> Text {
-  targets = marks.passes.open_columns(from).filter(to => to != eaten)
-  if targets.is_empty() { return "eats it" }
-  or_eats = if marks.passes.is_open(from, eaten) { ", or eats it" } else { "" }
-  "passes to {chairs(targets, "or")}{or_eats}"
-}
-
-pub fn chairs(lines: [Line], conjunction: Str) -> Text {
-  listed(lines.map(chair => "{chair_number(chair)}"), conjunction)
-}
-
-pub fn names(lines: [Line], conjunction: Str, family: Family) -> Text {
-  listed(lines.map(one => "{family.name(one)}"), conjunction)
-}
-
 // Named briefly, three or more cousins go by their initials, where those are clear.
 fn cousins(lines: [Line], conjunction: Str, family: Family, naming: Naming = :briefly) -> Text {
   if lines.size < 3 or naming == :in_full { return names(lines, conjunction, family) }
   listed(lines.map(one => "{family.short_name(one)}"), conjunction)
-}
-
-pub fn listed(items: [Text], conjunction: Str) -> Text {
-  last = items.size - 1
-  if last == 0 { items[0] } else { "{items[..last].join(", ")} {conjunction} {items[last]}" }
 }

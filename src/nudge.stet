@@ -1,10 +1,10 @@
 // Says where to look for a step. It's never given the marks or the answer, so it can't tell what
 // the step finds.
 import ./deduction { Deduction }
-import ./explain { chairs, names }
 import ./family { Family }
 import ./grid { Line }
 import ./kind { Kind }
+import ./wording { chairs, names }
 
 // Chairs or cousins, and never both, which could give a seat away.
 type Focus = chairs(List<Line>) | cousins(List<Line>)

@@ -1,7 +1,7 @@
 // Argues a step of a worked solution in full. It's never given the answer or a later step.
 import ./argument { force, weigh }
 import ./deduction { run_ending_at }
-import ./explain { chairs, gains, listed, names, options, seat_news }
+import ./explain { gains, seat_news }
 import ./explain { fullest_untold, untold_chairs, untold_sitters }
 import ./family { Family, chair_number }
 import ./grid { Line, lines_where }
@@ -9,6 +9,7 @@ import ./marks { Marks, eaten }
 import ./puzzle { Habits, first_chair }
 import ./seating { Chair, Cousin }
 import ./supposition { Supposition, each_chair, each_sitter }
+import ./wording { chairs, listed, names, options, pass_cell, path }
 import ./working { Step }
 
 pub data Reasons {
@@ -116,8 +117,6 @@ fn missing_someone(marks: Marks, chair: Chair) -> Reasons {
   }
 }
 
-fn path(run: [Chair]) -> Text { run.map(chair => "{chair_number(chair)}").join("→") }
-
 // Every cell that the step crosses out.
 pub fn crossings(step: Step, family: Family) -> Text {
   passes = lines_where(_ => true).flat_map(from => {
@@ -127,10 +126,6 @@ pub fn crossings(step: Step, family: Family) -> Text {
   var groups = seat_crossings(step, family)
   if not passes.is_empty() { groups.push(listed(passes, "and")) }
   "{groups.join("; ")}."
-}
-
-fn pass_cell(from: Line, to: Line) -> Text {
-  if to == eaten { "{chair_number(from)}→ate" } else { path([from, to]) }
 }
 
 // A row or a column at a time, the fullest first.
