@@ -1,7 +1,8 @@
 // Puts the steps of a worked solution into words.
+import ./crossed_out { batches }
 import ./deduction { Deduction, Grade, run_ending_at }
 import ./family { Family, chair_number }
-import ./grid { Grid, Line, RowOrColumn, lines_where }
+import ./grid { Line }
 import ./marks { Marks, eaten }
 import ./seating { Chair, table_size }
 import ./wording { chairs, listed, names, options, pass_cell }
@@ -81,47 +82,15 @@ pub fn gains(step: Step, family: Family) -> List<Text> {
 // The answer has little room, so it may use initials.
 pub type Naming = briefly | in_full
 
-// Describes the seats that the step strikes out, a row or a column at a time, the fullest first.
+// Describes the seats that the step strikes out.
 pub fn seat_news(step: Step, family: Family, naming: Naming = :briefly) -> Text {
-  now = step.struck.seats
-  var told = step.before.seats, facts = List<Text>()
-  while fullest_untold(told, now) is some(line) {
-    match line {
-      :row(cousin) => {
-        lost_chairs = untold_chairs(told, now, cousin)
-        facts.push(cousin_fact(family.name(cousin), now.open_columns(cousin), lost_chairs))
-        for lost in lost_chairs { told.strike(cousin, lost) }
-        if now.only_column(cousin) is some(only) { told.ring(cousin, only) }
-      }
-      :column(chair) => {
-        lost_sitters = untold_sitters(told, now, chair)
-        facts.push(chair_fact(chair, now.open_rows(chair), lost_sitters, family, naming))
-        for lost in lost_sitters { told.strike(lost, chair) }
-        if now.only_row(chair) is some(only) { told.ring(only, chair) }
-      }
-    }
-  }
+  left = step.struck.seats
+  facts = batches(step.before.seats, left, :unless_implied).map(batch => match batch {
+    :in_row(cousin, lost) => cousin_fact(family.name(cousin), left.open_columns(cousin), lost)
+    :in_column(chair, lost) => chair_fact(chair, left.open_rows(chair), lost, family, naming)
+  })
 
   listed(facts, "and")
-}
-
-// The line with the most cells that are open in `told` and struck out in `now`, if there are any.
-pub fn fullest_untold(told: Grid, now: Grid) -> RowOrColumn? {
-  lines = lines_where(_ => true)
-  cousin = lines.max_by(row => untold_chairs(told, now, row).size) else panic("there are nine")
-  chair =
-    lines.max_by(column => untold_sitters(told, now, column).size) else panic("there are nine")
-  in_row = untold_chairs(told, now, cousin).size
-  if in_row == 0 { return none }
-  if in_row >= untold_sitters(told, now, chair).size { :row(cousin) } else { :column(chair) }
-}
-
-pub fn untold_chairs(told: Grid, now: Grid, cousin: Line) -> List<Line> {
-  told.open_columns(cousin).filter(chair => not now.is_open(cousin, chair))
-}
-
-pub fn untold_sitters(told: Grid, now: Grid, chair: Line) -> List<Line> {
-  told.open_rows(chair).filter(cousin => not now.is_open(cousin, chair))
 }
 
 fn cousin_fact(name: Str, left: [Line], lost: [Line]) -> Text {

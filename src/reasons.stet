@@ -1,10 +1,10 @@
 // Argues a step of a worked solution in full. It's never given the answer or a later step.
 import ./argument { force, weigh }
+import ./crossed_out { batches, lost_columns }
 import ./deduction { run_ending_at }
 import ./explain { gains, seat_news }
-import ./explain { fullest_untold, untold_chairs, untold_sitters }
 import ./family { Family, chair_number }
-import ./grid { Line, lines_where }
+import ./grid { lines_where }
 import ./marks { Marks, eaten }
 import ./puzzle { Habits, first_chair }
 import ./seating { Chair, Cousin }
@@ -85,7 +85,7 @@ fn about_passes(marks: Marks, chair: Chair) -> Text {
 }
 
 fn unmade_passes(step: Step, chair: Chair) -> Text? {
-  lost = untold_chairs(step.before.passes, step.struck.passes, chair)
+  lost = lost_columns(step.before.passes, step.struck.passes, chair)
   if lost.is_empty() { return none }
   "That leaves no way for chair {chair_number(chair)} to pass to {chairs(lost, "or")}."
 }
@@ -120,31 +120,16 @@ fn missing_someone(marks: Marks, chair: Chair) -> Reasons {
 // Every cell that the step crosses out.
 pub fn crossings(step: Step, family: Family) -> Text {
   passes = lines_where(_ => true).flat_map(from => {
-    untold_chairs(step.before.passes, step.struck.passes, from).map(to => pass_cell(from, to))
+    lost_columns(step.before.passes, step.struck.passes, from).map(to => pass_cell(from, to))
   })
 
-  var groups = seat_crossings(step, family)
+  var groups = batches(step.before.seats, step.struck.seats, :every_cell).map(batch => match batch {
+    :in_row(cousin, lost) => "{family.name(cousin)} in {chairs(lost, "and")}"
+    :in_column(chair, lost) => "{names(lost, "and", family)} in {chair_number(chair)}"
+  })
+
   if not passes.is_empty() { groups.push(listed(passes, "and")) }
   "{groups.join("; ")}."
-}
-
-// A row or a column at a time, the fullest first.
-fn seat_crossings(step: Step, family: Family) -> List<Text> {
-  now = step.struck.seats
-  var told = step.before.seats, groups = List<Text>()
-  while fullest_untold(told, now) is some(line) {
-    (who, at) = match line {
-      :row(cousin) => (List.filled(1, cousin), untold_chairs(told, now, cousin))
-      :column(chair) => (untold_sitters(told, now, chair), List.filled(1, chair))
-    }
-
-    groups.push("{names(who, "and", family)} in {chairs(at, "and")}")
-    for cousin in who {
-      for chair in at { told.strike(cousin, chair) }
-    }
-  }
-
-  groups
 }
 
 // What can be ringed after the step.
