@@ -12,13 +12,12 @@ import ./puzzle { Route, last_turn }
 import ./schedule { ordinal }
 import ./seating { Chair }
 import ./section
-import ./working { Step, work_out }
+import ./working { Step }
 
-pub fn draw(incident: Incident, paper: Paper) -> Html {
+pub fn draw(incident: Incident, steps: [Step], paper: Paper) -> Html {
   Incident { seed, grade, family, verified } = incident
   route = verified.puzzle.route(verified.answer)
   refused = verified.puzzle.pass_from(verified.answer, route[last_turn])
-  steps = work_out(verified.puzzle, grade) else panic("a graded puzzle is solved at its grade")
 
   var canvas = Canvas(paper)
   frame.draw_frame(edit canvas, :answer, seed, grade, verdict(incident, route[last_turn], refused))

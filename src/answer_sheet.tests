@@ -1,16 +1,12 @@
 import ./deduction { Grade }
 import ./incident { generate }
 
-fn steps_of(incident: Incident) -> List<Step> {
-  work_out(incident.verified.puzzle, incident.grade) else panic("it should be solved")
-}
-
 test "the answer names the eater, and has every step in lettering that can be read" {
   incident = generate(each(0, 1), each(Grade.all))
   Incident { family, verified, .. } = incident
   eater = verified.answer[verified.puzzle.route(verified.answer)[8]]
-  steps = steps_of(incident)
-  sheet = draw(incident, :blue).xml()
+  steps = incident.steps()
+  sheet = draw(incident, steps, :blue).xml()
   expect sheet.contains(">{family.name(eater)} ate it, in chair")
   expect sheet.contains("{steps.size}.</text>")
   expect lay_out(steps, family).style.size >= 2.4
@@ -18,7 +14,7 @@ test "the answer names the eater, and has every step in lettering that can be re
 
 test "a working of twice the usual length still fits" {
   incident = generate(0, :hard)
-  layout = lay_out(steps_of(incident) + steps_of(incident), incident.family)
+  layout = lay_out(incident.steps() + incident.steps(), incident.family)
   expect columns_height(layout.entries, layout.split, layout.style) <= working_height
   expect layout.style.size >= 2.0
 }

@@ -2,7 +2,6 @@ import random
 import ./deduction { Deduction, Grade }
 import ./examples { dinner_habits, marks_with }
 import ./incident { generate }
-import ./working { work_out }
 
 fn step_of(deduction: Deduction, before: Marks) -> Step {
   struck = deduction.apply(dinner_habits, before) else panic("the deduction should tell something")
@@ -69,11 +68,9 @@ test "the hard deductions, in words" {
 }
 
 test "a working writes in each missing name and pass exactly once" {
-  grade = each(Grade.all)
-  incident = generate(each(0, 1), grade)
+  incident = generate(each(0, 1), each(Grade.all))
   puzzle = incident.verified.puzzle
-  steps = work_out(puzzle, grade) else panic("it should be solved")
-  written = steps.flat_map(step => gains(step, incident.family))
+  written = incident.steps().flat_map(step => gains(step, incident.family))
   expect Set.of(written).size == written.size
   expect written.size == 2 * table_size - puzzle.arrows.size - puzzle.seated.size
   expect written.has("{chair_number(puzzle.route(incident.verified.answer)[8])} ate it")

@@ -11,7 +11,7 @@ import ./lettering { bold_width, habit_size, text_width, wrap }
 import ./nudge { question, where_to_look }
 import ./puzzle { Habits }
 import ./reasons { Reasons, crossings, settlement }
-import ./working { Step, work_out }
+import ./working { Step }
 
 const nudges_preface = """
   Cover this page, and read down until a line helps. Each names a deduction from the front of the
@@ -35,9 +35,8 @@ const bottom = title_block_top - 3.0
 const number_width = 9.0
 const title_style = Style { size: 3.1, face: :bold }
 
-pub fn draw(incident: Incident, paper: Paper) -> List<Html> {
+pub fn draw(incident: Incident, steps: [Step], paper: Paper) -> List<Html> {
   Incident { grade, family, verified, .. } = incident
-  steps = work_out(verified.puzzle, grade) else panic("a graded puzzle is solved at its grade")
   deductions = steps.map(step => step.deduction)
   reasons = paginate(
     List.filled_by(steps.size, index => Entry(index, steps[index], verified.puzzle.habits, family))

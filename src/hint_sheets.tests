@@ -8,13 +8,18 @@ fn lettering(page: Html) -> List<Text> {
   page.xml().lines().filter_map(line => "{(try line.strip_suffix("</text>")).cut('>').1 else ""}")
 }
 
+fn hard_17() -> List<Html> {
+  incident = generate(17, :hard)
+  draw(incident, incident.steps(), :blue)
+}
+
 test "step 4 of hard 17 is nudged toward the sitters of chair 7" {
-  words = lettering(draw(generate(17, :hard), :blue)[0]).join("|")
+  words = lettering(hard_17()[0]).join("|")
   expect words.contains("|**4.|Try each possible sitter|chair 7|What holds whoever sits there?|5.|")
 }
 
 test "every page bears the grade and the drawing number" {
-  for page in draw(generate(17, :hard), :blue) {
+  for page in hard_17() {
     expect lettering(page).has("HARD") and lettering(page).has("17")
   }
 }
@@ -38,7 +43,8 @@ test "one page holds a nudge for every cell that there is to cross out" {
 
 test "the reasons begin a new page, and each page has only whole steps" {
   incident = generate(0, each(Grade.all))
-  pages = draw(incident, :white).map(page => lettering(page))
+  steps = incident.steps()
+  pages = draw(incident, steps, :white).map(page => lettering(page))
   expect pages[0].has("NUDGES") and not pages[0].has("Cross out")
 
   var total = 0
@@ -49,7 +55,7 @@ test "the reasons begin a new page, and each page has only whole steps" {
     total += begun
   }
 
-  expect work_out(incident.verified.puzzle, incident.grade)?.size == total
+  expect steps.size == total
 }
 
 // The number that follows `lead` in a line of SVG.

@@ -7,8 +7,9 @@ import ./family { Family }
 import ./marks { solved_marks_are_the_answer }
 import ./spoiler { is_bound, shows_the_eater }
 import ./uniqueness { Verified, verify }
+import ./working { Step, work_out }
 
-// All that the two sheets are drawn from.
+// All that a puzzle's sheets are drawn from.
 pub type Incident {
   pub readonly seed: u64,
   pub readonly grade: Grade,
@@ -81,6 +82,11 @@ pub fn Incident.attended_by(self, cousins: Cousins?) -> Incident {
 
   own = cousins else return self
   Incident { ..self, family: @family.recast(own) }
+}
+
+// The worked solution.
+pub fn Incident.steps(self) -> List<Step> {
+  work_out(@verified.puzzle, @grade) else panic("a graded puzzle is solved at its grade")
 }
 
 // Draws a draft, and keeps each revision that's no worse, until there's nothing wrong with it.

@@ -1,15 +1,13 @@
 import cli
 import io
-import ./answer_sheet
 import ./binding { svg_file }
 import ./book { Book }
 import ./canvas { Paper }
-import ./contents { Contents }
+import ./contents { Contents, Drawing }
 import ./cousins { Cousins }
 import ./deduction { Grade }
-import ./incident { generate }
-import ./puzzle_sheet
 import ./saving { File, save_all }
+import ./sheet_set { SheetSet }
 
 // Draws a logic puzzle about nine cousins and the last dumpling, and its answer, as SVG.
 data Options {
@@ -48,13 +46,11 @@ fn read_cousins(list: Str) -> Cousins {
 }
 
 fn save_sheets(grade: Grade, seed: u64, cousins: Cousins?, paper: Paper, folder: Path) {
-  made = generate(seed, grade).attended_by(cousins)
-  puzzle = puzzle_sheet.draw(made.verified.puzzle, made.family, seed, made.grade, paper)
-  answer = answer_sheet.draw(made, paper)
-  name = "dumpling-{made.grade.name}-{seed}"
+  sheets = SheetSet(Drawing { grade, seed }, cousins, paper)
+  name = "dumpling-{grade.name}-{seed}"
   save_and_print(folder, "svg", [
-    File { name, text: svg_file(puzzle) },
-    File { name: "{name}-answer", text: svg_file(answer) },
+    File { name, text: svg_file(sheets.puzzle()) },
+    File { name: "{name}-answer", text: svg_file(sheets.answer()) },
   ])
 }
 

@@ -1,6 +1,5 @@
 import ./examples { marks_with }
 import ./incident { generate }
-import ./working { work_out }
 
 fn Reasons.words(self) -> List<Text> {
   [@opening] + @cases.map(case => "{case.title}: {case.argument}") + [@conclusion else ""]
@@ -8,7 +7,7 @@ fn Reasons.words(self) -> List<Text> {
 
 test "step 4 of hard 17 tries each sitter of chair 7" {
   incident = generate(17, :hard)
-  steps = work_out(incident.verified.puzzle, :hard) else panic("it should be solved")
+  steps = incident.steps()
   expect Reasons(steps[3], incident.verified.puzzle.habits, incident.family).words() == [
     "Chair 7 holds Boris, Gideon or Jun. Chair 7 passes to 9.",
     "Boris in 7: Then Arlo is anywhere but 3, 7 or 8, and Emil is anywhere but 3 or 7. "
