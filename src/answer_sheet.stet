@@ -5,7 +5,7 @@ import ./explain { gains, reasoning, step_number }
 import ./family { Family, chair_number }
 import ./frame { draw_heading, left_edge, right_edge, title_block_top }
 import ./incident { Incident }
-import ./lettering { text_width, wrap }
+import ./lettering { estimated_width, wrap }
 import ./margin
 import ./plan
 import ./puzzle { Route, last_turn }
@@ -71,14 +71,14 @@ const working_key = "After each step, ring any cell that’s the last in its row
 data Entry { reasoning: List<Text>, gains: List<Text>, gains_line: Int }
 
 fn Entry.new(step: Step, family: Family, size: F64) -> Entry {
-  bold_size = size * 1.1
-  reasons = wrap(reasoning(step, family), size, step_width)
+  reasons = wrap(reasoning(step, family), :regular, size, step_width)
   gained = gains(step, family).join(", ")
   last = reasons.size - 1
-  is_beside = text_width(reasons[last], size) + 2.0 + text_width(gained, bold_size) <= step_width
+  gains_start = estimated_width(reasons[last], :regular, size) + 2.0
+  is_beside = gains_start + estimated_width(gained, :bold, size) <= step_width
   Entry {
     reasoning: reasons,
-    gains: wrap(gained, bold_size, step_width),
+    gains: wrap(gained, :bold, size, step_width),
     gains_line: if is_beside { last } else { last + 1 },
   }
 }

@@ -1,7 +1,7 @@
 // A drawing board that makes an A4 SVG. Lengths are in millimeters, and angles are in degrees
 // clockwise from the top.
 import markup
-import ./lettering { bold_width, typefaces, wrap }
+import ./lettering { Face, exact_bold_width, half_capital_height, typefaces }
 
 pub data Point { x: F64, y: F64 }
 
@@ -47,7 +47,6 @@ pub table Pen | tone: Tone | width: F64 | dashes: Str {
 }
 
 pub type Anchor = start | middle | end
-pub type Face = regular | bold | italic
 
 pub data Style {
   size: F64,
@@ -59,9 +58,13 @@ pub data Style {
 
 pub fn Style.line_height(self) -> F64 { @size * 1.25 }
 
+pub fn Style.wrap(self, words: Str, width: F64) -> List<Text> {
+  lettering.wrap(words, @face, @size, width)
+}
+
 // The style in bold, made smaller if the name would be wider than `room`.
 pub fn Style.for_name(self, name: Str, room: F64) -> Style {
-  Style { ..self, face: :bold, size: min(@size, room / bold_width(name, 1.0)) }
+  Style { ..self, face: :bold, size: min(@size, room / exact_bold_width(name, 1.0)) }
 }
 
 pub type Canvas { paper: Paper, parts: List<Html> = [] }
@@ -132,7 +135,7 @@ pub fn Canvas.text(edit self, position: Point, words: Str, style: Style) {
 
 // Centers capitals and digits on a point.
 pub fn Canvas.label(edit self, center: Point, words: Str, style: Style) {
-  @text(center.polar(style.turn + 180.0, style.size * 0.36), words, Style {
+  @text(center.polar(style.turn + 180.0, half_capital_height(style.size)), words, Style {
     ..style,
     anchor: :middle,
   })
@@ -150,7 +153,7 @@ pub fn Canvas.lines(edit self, start: Point, lines: [Text], style: Style) -> Poi
 }
 
 pub fn Canvas.paragraph(edit self, start: Point, width: F64, words: Str, style: Style) -> Point {
-  @lines(start, wrap(words, style.size, width), style)
+  @lines(start, style.wrap(words, width), style)
 }
 
 pub fn Canvas.svg(self, title: Str) -> Html {

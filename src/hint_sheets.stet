@@ -7,7 +7,7 @@ import ./family { Family }
 import ./frame { Field, draw_heading, left_edge, right_edge, title_block_top }
 import ./incident { Incident }
 import ./kind { kind_of }
-import ./lettering { bold_width, habit_size, text_width, wrap }
+import ./lettering { estimated_width, exact_bold_width, habit_size }
 import ./nudge { question, where_to_look }
 import ./puzzle { Habits }
 import ./reasons { Reasons, crossings, settlement }
@@ -86,8 +86,8 @@ fn draw_nudge(
   canvas.text(start.moved(number_width, 0.0), kind_of(deduction).title, title_style)
 
   place = where_to_look(deduction, family)
-  size = min(regular.size, (width - place_leftmost) / text_width(place, 1.0))
-  left = min(place_left, width - text_width(place, size))
+  size = min(regular.size, (width - place_leftmost) / estimated_width(place, :regular, 1.0))
+  left = min(place_left, width - estimated_width(place, :regular, size))
   canvas.text(start.moved(left, 0.0), place, Style { ..regular, size })
 }
 
@@ -128,7 +128,7 @@ const habit_style = Style { size: habit_size, tone: :dim, face: :italic }
 
 // The labels' column is widened for a family with a wide name.
 fn words_left(family: Family) -> F64 {
-  labels = family.people.map(person => bold_width("{person.name} in 9", body.size))
+  labels = family.people.map(person => exact_bold_width("{person.name} in 9", body.size))
   label_left + max(21.0, (labels.max() else panic("there are nine")) + 2.0)
 }
 
@@ -138,8 +138,7 @@ fn argument_left(family: Family) -> F64 { words_left(family) + habit_width + 2.0
 data Row { label: Text, habit: List<Text> = [], words: List<Text>, style: Style = body }
 
 fn Row.new(label: Str, words: Str, family: Family, style: Style = body) -> Row {
-  size = if style.face == :bold { style.size * 1.1 } else { style.size }
-  Row { label, words: wrap(words, size, right_edge - words_left(family)), style }
+  Row { label, words: style.wrap(words, right_edge - words_left(family)), style }
 }
 
 fn Row.height(self) -> F64 {
@@ -155,8 +154,8 @@ fn Entry.new(index: Int, step: Step, habits: Habits, family: Family) -> Entry {
   for case in reasons.cases {
     rows.push(Row {
       label: case.title,
-      habit: wrap(case.habit, habit_style.size, habit_width),
-      words: wrap(case.argument, body.size, right_edge - argument_left(family)),
+      habit: habit_style.wrap(case.habit, habit_width),
+      words: body.wrap(case.argument, right_edge - argument_left(family)),
     })
   }
 

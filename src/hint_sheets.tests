@@ -78,6 +78,7 @@ test "the two widest names fit a nudge, in one column or two, at the habits' siz
     })[0]
 
   (left, size) = (number_after("translate(", line), number_after(`font-size="`, line))
-  expect left > left_edge + number_width + bold_width("Pair two cousins", title_style.size) + 1.0
-  expect left + text_width(place, size) < next_left - 1.0 and size >= habit_size
+  expect left
+    > left_edge + number_width + exact_bold_width("Pair two cousins", title_style.size) + 1.0
+  expect left + estimated_width(place, :regular, size) < next_left - 1.0 and size >= habit_size
 }

@@ -1,28 +1,39 @@
 // Measures and wraps text. An SVG can't wrap its own, so the sheets ask for typefaces that share
-// Helvetica's widths.
+// Helvetica's widths. Sizes and widths are in millimeters.
+//
+// Use `exact_bold_width` for a name in bold, and `estimated_width` for any other text. The pages
+// are laid out by these figures, so a change to any of them moves lines.
 
 pub const typefaces = "Helvetica, Arial, 'Liberation Sans', sans-serif"
 
 // The size of the habits on a puzzle sheet.
 pub const habit_size = 2.65
 
-// In millimeters, for letters of this size. It errs on the wide side.
-pub fn text_width(text: Str, size: F64) -> F64 {
-  var thousandths = 0, has_round = false
-  for letter in text.chars {
-    thousandths += letter_width(letter)
+pub type Face = regular | bold | italic
 
-    // These three are a little wider than they're counted. The rest of a word makes up for one, but
-    // not for several. To count them all in full would move the lines of sheets already printed.
-    is_round = letter is 'G' | 'O' | 'Q'
-    if is_round and has_round { thousandths += 80 }
-    has_round = is_round or (has_round and letter != ' ')
-  }
-
-  F64(thousandths) / 1000.0 * size
+// For running text. It errs on the wide side, so that a line stays inside its column.
+pub fn estimated_width(text: Str, face: Face, size: F64) -> F64 {
+  var thousandths = 0
+  for letter in text.chars { thousandths += estimated_letter_width(letter) }
+  for word in text.split(' ') { thousandths += round_capitals_allowance(word) }
+  F64(thousandths) / 1000.0 * (size * widening(face))
 }
 
-fn letter_width(letter: Char) -> Int {
+// Bold text is up to a tenth wider than regular. The exact widths won't do for it, since they have
+// no arrow and no punctuation.
+table widening(face: Face) -> F64 {
+  :regular or :italic => 1.0
+  :bold               => 1.1
+}
+
+// G, O and Q are 778 wide, and are estimated at 740 like other capitals. The rest of a word makes
+// up for one of them, but not for several, so each further one adds enough for two.
+fn round_capitals_allowance(word: Str) -> Int {
+  80 * max(word.bytes.count(letter => letter is 'G' | 'O' | 'Q') - 1, 0)
+}
+
+// In thousandths of the size, for the regular face.
+fn estimated_letter_width(letter: Char) -> Int {
   match letter {
     'i' | 'j' | 'l' | '’' => 240
     ' ' | '.' | ',' | ':' | ';' | 'f' | 't' | 'I' | 'Ì'..='Ï' | 'ì'..='ï' => 280
@@ -37,12 +48,12 @@ fn letter_width(letter: Char) -> Int {
   }
 }
 
-// In millimeters, for a name in bold. It's exact, so that a name isn't made smaller than it need
-// be.
-pub fn bold_width(text: Str, size: F64) -> F64 {
+// For letters, figures and spaces only. An estimate would make a name smaller than it need be.
+pub fn exact_bold_width(text: Str, size: F64) -> F64 {
   F64(text.char_list().sum(letter => bold_letter_width(letter))) / 1000.0 * size
 }
 
+// In thousandths of the size.
 fn bold_letter_width(letter: Char) -> Int {
   match letter {
     ' ' | 'I' | 'i' | 'j' | 'l' | 'Ì'..='Ï' | 'ì'..='ï' => 278
@@ -62,11 +73,14 @@ fn bold_letter_width(letter: Char) -> Int {
   }
 }
 
+// How far the middle of a capital or a figure is above the baseline.
+pub fn half_capital_height(size: F64) -> F64 { size * 0.36 }
+
 // Breaks at spaces. A word that's wider than `width` gets a line to itself.
-pub fn wrap(text: Str, size: F64, width: F64) -> List<Text> {
+pub fn wrap(text: Str, face: Face, size: F64, width: F64) -> List<Text> {
   var lines = List<Text>()
   for word in text.words() {
-    if edit lines.last() is some(line) and text_width("{line} {word}", size) <= width {
+    if edit lines.last() is some(line) and estimated_width("{line} {word}", face, size) <= width {
       line.add(" {word}")
     } else {
       lines.push(word)
@@ -77,17 +91,22 @@ pub fn wrap(text: Str, size: F64, width: F64) -> List<Text> {
 }
 
 // Helvetica's O is 0.778 of its size wide, and these accented letters come to 4.223.
-expect text_width("OOOOOOOOO", 1.0) >= 9.0 * 0.778 and text_width("ÆØÉßæí", 1.0) >= 4.223
-expect bold_width("Desmond", 1.0) == 4.556
+expect estimated_width("OOOOOOOOO", :regular, 1.0) >= 9.0 * 0.778
+expect estimated_width("ÆØÉßæí", :regular, 1.0) >= 4.223
+expect exact_bold_width("Desmond", 1.0) == 4.556
 
-expect wrap("no you have it", 10.0, 35.0) == ["no you", "have it"]
-expect wrap("", 10.0, 35.0).is_empty()
+expect estimated_width("GO", :regular, 1.0) == 1.56 and estimated_width("G O", :italic, 1.0) == 1.76
+expect estimated_width("Desmond in 9", :bold, 1.0) >= exact_bold_width("Desmond in 9", 1.0)
+
+expect wrap("no you have it", :regular, 10.0, 35.0) == ["no you", "have it"]
+expect wrap("", :regular, 10.0, 35.0).is_empty()
 
 test "wrapping loses no word, and only a single word is too wide" (words: List<u16>, width: u8) {
+  face = each(Face.all)
   text = words.map(word => "{word}").join(" ")
-  lines = wrap(text, 3.0, F64(width))
+  lines = wrap(text, face, 3.0, F64(width))
   expect lines.join(" ") == text
   for line in lines {
-    expect text_width(line, 3.0) <= F64(width) or not line.has(' ')
+    expect estimated_width(line, face, 3.0) <= F64(width) or not line.has(' ')
   }
 }

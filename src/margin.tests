@@ -1,5 +1,4 @@
 import ./examples { family_named }
-import ./lettering { wrap }
 
 fn notes_on_puzzles() -> List<Text> { puzzle_notes.map(note => "{note}") + ["{spare_note}"] }
 
@@ -7,7 +6,7 @@ fn all_notes() -> List<Text> { notes_on_puzzles() + answer_notes.map(note => "{n
 
 test "every note fits in every corner" {
   for note in all_notes() {
-    for corner in Corner.all { expect wrap(note, style.size, corner.width).size <= 4 }
+    for corner in Corner.all { expect style.wrap(note, corner.width).size <= 4 }
   }
 }
 

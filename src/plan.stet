@@ -1,7 +1,7 @@
 // The table as seen from above, with its chairs and the passes across it.
 import ./canvas { Canvas, Point, Style, arc, at }
 import ./family { chair_number }
-import ./lettering { text_width }
+import ./lettering { estimated_width, half_capital_height }
 import ./patch { Patch }
 import ./puzzle { Arrow, Route, first_chair, last_turn }
 import ./seating { Chair, seats_going, shorter_side, table_size }
@@ -219,11 +219,12 @@ fn place_numbers(arrows: [Arrow], unmade: Curve) -> List<Point> {
 data Measure { arrow: Arrow, center: Point, words: Text, style: Style }
 
 fn Measure.patch(self) -> Patch {
-  reach = text_width(@words, @style.size) / 2.0
+  // A count of seats is bold, but it's in capitals, which even the regular estimate covers.
+  reach = estimated_width(@words, :regular, @style.size) / 2.0
   Patch {
     from: @center.polar(@style.turn - 90.0, reach),
     to: @center.polar(@style.turn + 90.0, reach),
-    radius: @style.size * 0.36,
+    radius: half_capital_height(@style.size),
   }
 }
 

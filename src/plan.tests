@@ -1,6 +1,6 @@
 import random
 import ./family { Family }
-import ./lettering { bold_width }
+import ./lettering { exact_bold_width }
 
 fn passes_of_some_route(edit rng: random.Rng) -> List<Arrow> {
   var route: Route = [first_chair, 1, 2, 3, 4, 5, 6, 7, 8]
@@ -52,6 +52,12 @@ test "every arrow has room for a label, and is measured the shorter way round" {
   expect canvas.svg("").xml().contains(if to <= 4 { ">{to} LEFT<" } else { ">{9 - to} RIGHT<" })
 }
 
+test "a count of seats has a patch as long as its bold lettering" {
+  [seats, _] = measures_at(Arrow { from: 0, to: each(1..table_size) }, center, 1.0)
+  patch = seats.patch()
+  expect patch.from.distance(patch.to) >= exact_bold_width(seats.words, seats.style.size)
+}
+
 // The bare paper between a name, as it's drawn on this chair, and where the eater's ring would be.
 fn gap_to_ring(name: Str, chair: Chair) -> F64 {
   var canvas = Canvas(:blue)
@@ -60,7 +66,7 @@ fn gap_to_ring(name: Str, chair: Chair) -> F64 {
   size = svg.cut_text(`font-size="`).1?.cut('"').0.to_float() else panic("it has a size")
 
   // A tail or an accent reaches 0.57 of the size from the middle. The ring's inner edge is at 7.65.
-  7.65 - (bold_width(name, size) / 2.0).hypot(0.57 * size)
+  7.65 - (exact_bold_width(name, size) / 2.0).hypot(0.57 * size)
 }
 
 test "every made-up name stands clear of the eater's ring, on any chair" {

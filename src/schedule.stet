@@ -3,7 +3,7 @@ import ./canvas { Canvas, Point, Style, Tone, at }
 import ./family { Family, chair_number }
 import ./frame { draw_heading, left_edge, right_edge }
 import ./grid { Grid, Line }
-import ./lettering { habit_size, text_width, wrap }
+import ./lettering { estimated_width, habit_size, wrap }
 import ./marks { Marks, eaten }
 import ./puzzle { Puzzle, first_chair }
 import ./seating { table_size }
@@ -87,9 +87,9 @@ fn fit_habit(words: Str) -> (List<Text>, F64) {
 
 // A habit that needs two lines is broken near its middle, so that no word is left on its own.
 fn habit_lines(words: Str, size: F64) -> List<Text> {
-  length = text_width(words, size)
+  length = estimated_width(words, :regular, size)
   if length <= habit_width { return [words] }
-  wrap(words, size, min(habit_width, length / 2.0 + 12.0))
+  wrap(words, :regular, size, min(habit_width, length / 2.0 + 12.0))
 }
 
 fn draw_column(edit canvas: Canvas, grid: Grid, column: Line, x: F64, title: Str) {
