@@ -65,9 +65,10 @@ fn Draft.redraw_habit(edit self, turn: Int, family: Family, edit rng: Rng) {
   to = if turn < last_turn { @route[turn + 1] } else { @route[rng.below(last_turn)] }
   owner = @seating[from]
   fitting = habits_for(owner, family).filter(habit => habit.target(@seating, from) == to)
-  kind = rng.choice(Set.of(fitting.map(habit => kind_of(habit))).keys()) else panic("a count fits")
+  kind =
+    rng.choice(Set.of(fitting.map(habit => habit_kind(habit))).keys()) else panic("a count fits")
   @habits[owner] =
-    rng.choice(fitting.filter(habit => kind_of(habit) == kind)) else panic("it's listed")
+    rng.choice(fitting.filter(habit => habit_kind(habit) == kind)) else panic("it's listed")
 }
 
 // Every habit that this cousin could have.
@@ -93,8 +94,8 @@ fn habits_for(owner: Cousin, family: Family) -> List<Habit> {
 // cousins have the same habit.
 pub fn Draft.monotony(self) -> Int {
   var faults = 0
-  for kind in Kind.all {
-    count = @habits.count(habit => kind_of(habit) == kind)
+  for kind in HabitKind.all {
+    count = @habits.count(habit => habit_kind(habit) == kind)
     faults += max(kind.fewest - count, 0) + max(count - kind.most, 0)
   }
 
@@ -105,19 +106,19 @@ pub fn Draft.monotony(self) -> Int {
   faults
 }
 
-table Kind  | fewest: Int | most: Int {
-  count     | 1           | 3
-  to_chair  | 0           | 1
-  to_cousin | 0           | 1
-  beside    | 1           | 2
-  toward    | 0           | 1
-  neighbor  | 1           | 2
-  opposite  | 0           | 1
-  first_of  | 0           | 1
-  midway    | 0           | 1
+table HabitKind | fewest: Int | most: Int {
+  count         | 1           | 3
+  to_chair      | 0           | 1
+  to_cousin     | 0           | 1
+  beside        | 1           | 2
+  toward        | 0           | 1
+  neighbor      | 1           | 2
+  opposite      | 0           | 1
+  first_of      | 0           | 1
+  midway        | 0           | 1
 }
 
-table kind_of(habit: Habit) -> Kind {
+table habit_kind(habit: Habit) -> HabitKind {
   :count(_, _)       => :count
   :to_chair(_)       => :to_chair
   :to_cousin(_)      => :to_cousin

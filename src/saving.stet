@@ -9,7 +9,7 @@ import io
 pub data File { name: Text, text: Text }
 
 // Where a file belongs, where it's written first, and where the file that it replaces is kept.
-data Slot { path: Path, draft: Path, earlier: Path }
+data Slot { path: Path, staged: Path, earlier: Path }
 
 data Move { from: Path, to: Path }
 
@@ -19,24 +19,24 @@ pub fn save_all(folder: Path, extension: Str, files: [File]) -> List<Path> {
   tag = Random.below(1 << 48).hex(12)
   slots = files.map(file => Slot {
     path: "{folder}/{file.name}.{extension}",
-    draft: "{folder}/{file.name}.new-{tag}.{extension}",
+    staged: "{folder}/{file.name}.new-{tag}.{extension}",
     earlier: "{folder}/{file.name}.old-{tag}.{extension}",
   })
 
   io.make_folders(folder)
-  var drafts = List<Path>(), moves = List<Move>()
+  var written = List<Path>(), moves = List<Move>()
   {
     for at, slot in reverse slots {
-      slot.blame(() => slot.write_draft(files[at].text))
-      drafts.push(slot.draft)
+      slot.blame(() => slot.stage(files[at].text))
+      written.push(slot.staged)
     }
 
     // The first file leaves first and arrives last, so even a kill can't leave it without the rest.
     for slot in slots { slot.blame(() => slot.move_earlier_aside(edit moves)) }
-    for slot in reverse slots { slot.blame(() => slot.move_draft_in(edit moves)) }
+    for slot in reverse slots { slot.blame(() => slot.move_staged_in(edit moves)) }
   } catch e {
     undo(moves)
-    for draft in drafts { discard(draft) }
+    for spare in written { discard(spare) }
     fail e
   }
 
@@ -49,7 +49,7 @@ fn Slot.blame(self, step: fn() fails io.Error) {
   step() catch e { fail io.error(@path, e.reason) }
 }
 
-fn Slot.write_draft(self, text: Str) {
+fn Slot.stage(self, text: Str) {
   // A rename alone would replace a link, or a file that this user may not write.
   kind = io.stat_no_follow(@path)?.kind
   if kind == :link { fail io.error(@path, :link) }
@@ -57,7 +57,7 @@ fn Slot.write_draft(self, text: Str) {
     _ = io.open_to_write(@path, create: false) catch io.Error { reason: :missing, .. } {}
   }
 
-  io.stage(@path, text, at: @draft)
+  io.stage(@path, text, at: @staged)
 }
 
 fn Slot.move_earlier_aside(self, edit moves: List<Move>) {
@@ -67,8 +67,8 @@ fn Slot.move_earlier_aside(self, edit moves: List<Move>) {
   move(@path, @earlier, edit moves) catch io.Error { reason: :missing, .. } {}
 }
 
-fn Slot.move_draft_in(self, edit moves: List<Move>) {
-  move(@draft, @path, edit moves)
+fn Slot.move_staged_in(self, edit moves: List<Move>) {
+  move(@staged, @path, edit moves)
   io.sync_parent(@path)
 }
 

@@ -20,6 +20,13 @@ pub type Seating = [Cousin; table_size]
     every b in 0..a { it[a] != it[b] }
   }
 
+// Whether the first `filled` chairs have the same sitters in both.
+pub spec fn begins_alike(a: [Cousin; table_size], b: [Cousin; table_size], filled: Int) -> Bool {
+  every chair in 0..table_size {
+    if chair < filled { a[chair] == b[chair] }
+  }
+}
+
 pub fn chair_of(seating: Seating, cousin: Cousin) -> Chair {
   claim never panics
   claim seating[result] == cousin

@@ -1,7 +1,6 @@
 // The plate starts at the first chair, so a habit that can point nowhere else is the eater's.
 import ./puzzle { Puzzle, first_chair }
-import ./seating { Cousin, Seating, chair_of, table_size }
-import ./uniqueness { begins_alike }
+import ./seating { Cousin, Seating, begins_alike, chair_of, table_size }
 
 // However the cousins who aren't shown on the plan may sit, this habit points at the first chair.
 pub spec fn is_bound(puzzle: Puzzle, owner: Int) -> Bool {

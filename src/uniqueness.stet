@@ -1,6 +1,6 @@
 // Tries every seating, so that no puzzle has to be taken on the word of the code that made it.
 import ./puzzle { Puzzle }
-import ./seating { Cousin, Seating, table_size }
+import ./seating { Cousin, Seating, begins_alike, table_size }
 
 // A puzzle with its only answer. Sheets are drawn from nothing else.
 pub type Verified { pub readonly puzzle: Puzzle, pub readonly answer: Seating }
@@ -44,10 +44,4 @@ fn has_rival(puzzle: Puzzle, answer: Seating, start: [Cousin; table_size], fille
   }
 
   false
-}
-
-pub spec fn begins_alike(a: [Cousin; table_size], b: [Cousin; table_size], filled: Int) -> Bool {
-  every chair in 0..table_size {
-    if chair < filled { a[chair] == b[chair] }
-  }
 }
