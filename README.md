@@ -128,5 +128,5 @@ PROGRAM, and the arguments `100 200`.
 The rules are in src/seating, habit, puzzle and uniqueness. The pencil solver is grid, marks,
 prospects, deduction, working and explain, and story has the terms for its proofs. Puzzles are made
 by family, draft, spoiler and incident, and cousins reads your own list. A book is planned by contents
-and put together by book, and its hints are worded by kind, nudge, supposition, argument and reasons.
+and put together by book, and its hints are worded by kind, nudge, open_cases, argument and reasons.
 Only saving touches the disk. The rest draws and binds the sheets.

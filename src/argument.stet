@@ -3,9 +3,9 @@
 import ./family { Family, Gender, Person, chair_number }
 import ./grid { Grid, Line, RowOrColumn, lines_where }
 import ./marks { eaten }
+import ./prospects { Case }
 import ./puzzle { first_chair }
 import ./seating { chair_along, table_size }
-import ./supposition { Supposition }
 import ./wording { chairs, listed, names, pass_cell }
 
 // A longer list is given by what it leaves out.
@@ -13,7 +13,7 @@ const longest_list = 5
 
 // Where the habit could send the plate, or why it fails. It doesn't say where that would seat
 // anyone, which is for a later step to find.
-pub fn weigh(case: Supposition, family: Family) -> Text {
+pub fn weigh(case: Case, family: Family) -> Text {
   found = case.prospects()
   aims = lines_where(to => found.aims[to])
   Person { name, gender, .. } = family.people[case.cousin]
@@ -30,7 +30,7 @@ pub fn weigh(case: Supposition, family: Family) -> Text {
 }
 
 // Why the plate can't go to some of these chairs. A known arrow speaks for itself.
-fn objections(case: Supposition, aims: [Line], gender: Gender) -> Text {
+fn objections(case: Case, aims: [Line], gender: Gender) -> Text {
   if case.marks.arrow_from(case.chair) is not none { return "" }
   others = aims.filter(to => to != case.chair)
   crossed = others.filter(to => to != first_chair and not case.marks.passes.is_open(case.chair, to))
@@ -48,7 +48,7 @@ fn objections(case: Supposition, aims: [Line], gender: Gender) -> Text {
   if found.is_empty() { "" } else { ", but {clauses(found)}" }
 }
 
-fn verdict(case: Supposition, gender: Gender) -> Text {
+fn verdict(case: Case, gender: Gender) -> Text {
   found = case.prospects()
   so = "So {gender.subject}"
   if case.marks.arrow_from(case.chair) is some(to) {
@@ -69,7 +69,7 @@ fn verdict(case: Supposition, gender: Gender) -> Text {
 }
 
 // Why this case has no room for the seats that the step crosses out. `left` is what it leaves.
-pub fn force(case: Supposition, left: Grid, family: Family) -> Text {
+pub fn force(case: Case, left: Grid, family: Family) -> Text {
   lines = telling_lines(case, left)
   at_once = by_sitting_there(case, left, family)
   if lines.is_empty() { return at_once else panic("a step crosses something out") }
@@ -89,8 +89,8 @@ pub fn force(case: Supposition, left: Grid, family: Family) -> Text {
 }
 
 // What's ruled out before the habit is even read.
-fn by_sitting_there(case: Supposition, left: Grid, family: Family) -> Text? {
-  Supposition { cousin, chair, marks, .. } = case
+fn by_sitting_there(case: Case, left: Grid, family: Family) -> Text? {
+  Case { cousin, chair, marks, .. } = case
   elsewhere =
     marks.seats.open_columns(cousin).filter(at => at != chair and not left.is_open(cousin, at))
   rivals =
@@ -107,7 +107,7 @@ fn by_sitting_there(case: Supposition, left: Grid, family: Family) -> Text? {
 
 // For each seat that it takes the habit to rule out, its row or its column: whichever the habit has
 // something to say about.
-fn telling_lines(case: Supposition, left: Grid) -> List<RowOrColumn> {
+fn telling_lines(case: Case, left: Grid) -> List<RowOrColumn> {
   var lines = List<RowOrColumn>()
   for cousin in 0..table_size {
     for chair in case.seats().open_columns(cousin) {
@@ -126,7 +126,7 @@ fn telling_lines(case: Supposition, left: Grid) -> List<RowOrColumn> {
 }
 
 // What the chair's open passes ask of the habit, as the subject of a sentence.
-fn need(case: Supposition, family: Family) -> Text {
+fn need(case: Case, family: Family) -> Text {
   open = case.marks.passes.open_columns(case.chair)
   if open.has(eaten) {
     if not case.prospects().aims[case.chair] { return "That" }
@@ -147,7 +147,7 @@ fn need(case: Supposition, family: Family) -> Text {
 }
 
 // Each way to seat the two that the habit allows.
-fn pairs_of_chairs(case: Supposition, a: Line, b: Line) -> List<Text> {
+fn pairs_of_chairs(case: Case, a: Line, b: Line) -> List<Text> {
   case.prospects().seats.open_columns(a).flat_map(a_at => {
     var narrowed = case
     narrowed.marks.seats.ring(a, a_at)
@@ -156,7 +156,7 @@ fn pairs_of_chairs(case: Supposition, a: Line, b: Line) -> List<Text> {
 }
 
 // What the reader's first grid says of the cousins or the chairs that the habit depends on.
-fn premise(case: Supposition, family: Family) -> Text {
+fn premise(case: Case, family: Family) -> Text {
   seats = case.seats()
   facts = clauses(
     named(case).map(cousin => "{family.name(cousin)} is {whereabouts(seats, cousin)}")
@@ -170,7 +170,7 @@ fn premise(case: Supposition, family: Family) -> Text {
 }
 
 // The cousins that the habit names.
-fn named(case: Supposition) -> List<Line> {
+fn named(case: Case) -> List<Line> {
   match case.habit {
     :count(_, _) | :to_chair(_) | :neighbor(_) | :opposite(_) => []
     :to_cousin(a) | :beside(a, _) | :toward(a) => [a]
@@ -179,7 +179,7 @@ fn named(case: Supposition) -> List<Line> {
 }
 
 // The chairs whose sitters the habit compares by age.
-fn compared(case: Supposition) -> List<Line> {
+fn compared(case: Case) -> List<Line> {
   seats = match case.habit {
     :neighbor(_) => 1
     :opposite(_) => 4

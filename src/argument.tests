@@ -8,8 +8,8 @@ fn some_family() -> Family {
   Family.draw(edit rng)
 }
 
-fn supposing(cousin: Line, chair: Line, marks: Marks) -> Supposition {
-  Supposition { cousin, chair, habit: dinner_habits[cousin], marks }
+fn supposing(cousin: Line, chair: Line, marks: Marks) -> Case {
+  Case { cousin, chair, habit: dinner_habits[cousin], marks }
 }
 
 fn weighed(cousin: Line, chair: Line, marks: Marks) -> Text {

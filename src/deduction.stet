@@ -2,7 +2,7 @@
 // an answer to see what happens: each looks at the marks once, and strikes cells out.
 import ./grid { Grid, Line }
 import ./marks { Marks }
-import ./prospects { Prospects, prospects }
+import ./prospects { Case, Prospects }
 import ./puzzle { Habits, Puzzle }
 import ./seating { Chair, Cousin, Seating, chair_of, table_size }
 import ./story { Story, story_of }
@@ -193,7 +193,7 @@ fn seats_wherever_sits(habits: Habits, cousin: Cousin, marks: Marks) -> Grid {
   possible
 }
 
-// Restates the claim of `prospects` for a story.
+// Restates the claim of `Case.prospects` for a story.
 fn prospects_of(habits: Habits, cousin: Cousin, chair: Chair, marks: Marks) -> Prospects {
   claim every story: Story {
     if story.follows(habits) and marks.admit(story) and story.seating[chair] == cousin {
@@ -201,7 +201,7 @@ fn prospects_of(habits: Habits, cousin: Cousin, chair: Chair, marks: Marks) -> P
     }
   }
 
-  prospects(habits[cousin], cousin, chair, marks)
+  Case { cousin, chair, habit: habits[cousin], marks }.prospects()
 }
 
 fn reserve_for_cousins(seats: Grid, a: Cousin, b: Cousin) -> Grid? {

@@ -6,9 +6,10 @@ import ./explain { gains, seat_news }
 import ./family { Family, chair_number }
 import ./grid { lines_where }
 import ./marks { Marks, eaten }
+import ./open_cases { each_chair, each_sitter }
+import ./prospects { Case }
 import ./puzzle { Habits, first_chair }
 import ./seating { Chair, Cousin }
-import ./supposition { Supposition, each_chair, each_sitter }
 import ./wording { chairs, listed, names, options, pass_cell, path }
 import ./working { Step }
 
@@ -49,7 +50,7 @@ pub fn Reasons.new(step: Step, habits: Habits, family: Family) -> Reasons {
   }
 }
 
-fn CaseLine.new(case: Supposition, argument: Str, family: Family) -> CaseLine {
+fn CaseLine.new(case: Case, argument: Str, family: Family) -> CaseLine {
   CaseLine {
     title: "{family.name(case.cousin)} in {chair_number(case.chair)}",
     habit: family.describe(case.cousin, case.habit),
@@ -57,7 +58,7 @@ fn CaseLine.new(case: Supposition, argument: Str, family: Family) -> CaseLine {
   }
 }
 
-fn forcing(step: Step, opening: Str, cases: [Supposition], family: Family) -> Reasons {
+fn forcing(step: Step, opening: Str, cases: [Case], family: Family) -> Reasons {
   Reasons {
     opening,
     cases: cases.map(case => CaseLine(case, force(case, step.struck.seats, family), family)),
