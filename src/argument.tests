@@ -1,12 +1,6 @@
-import random
 import ./cousins { Cousins }
-import ./examples { dinner_habits, marks_with }
+import ./examples { dinner_habits, marks_with, some_family }
 import ./marks { Marks }
-
-fn some_family() -> Family {
-  var rng = random.stream(17, 2)
-  Family.draw(edit rng)
-}
 
 fn supposing(cousin: Line, chair: Line, marks: Marks) -> Case {
   Case { cousin, chair, habit: dinner_habits[cousin], marks }

@@ -1,10 +1,12 @@
 // A dinner that was worked out by hand, for several modules' tests.
 import random
 import ./cousins { Cousins }
+import ./deduction { Deduction }
 import ./family { Family }
 import ./marks { Marks }
 import ./puzzle { Arrow, Habits, Placement, Puzzle }
 import ./seating { Seating }
+import ./working { Step }
 
 pub const dinner_seating: Seating = [4, 7, 0, 2, 8, 5, 1, 6, 3]
 
@@ -34,9 +36,20 @@ pub fn marks_with(passes: [(Int, Int)], named_chairs: [Int]) -> Marks {
   Marks.given(dinner(passes, named_chairs)).settled()
 }
 
+// The step that this deduction makes at the dinner.
+pub fn step_of(deduction: Deduction, before: Marks) -> Step {
+  struck = deduction.apply(dinner_habits, before) else panic("the deduction should tell something")
+  Step { deduction, before, struck }
+}
+
+// The made-up cousins of hard 17, from Arlo to Jun.
+pub fn some_family() -> Family {
+  var rng = random.stream(17, 2)
+  Family.draw(edit rng)
+}
+
 // Nine cousins with these names, eldest first.
 pub fn family_named(names: Str) -> Family {
-  var rng = random.new(1)
   entries = List.filled_by(9, at => "{names.words().list()[at]}:she:{99 - at}")
-  Family.draw(edit rng).recast(Cousins.read(entries.join(",")))
+  some_family().recast(Cousins.read(entries.join(",")))
 }

@@ -1,17 +1,6 @@
-import random
 import ./deduction { Deduction, Grade }
-import ./examples { dinner_habits, marks_with }
+import ./examples { marks_with, some_family, step_of }
 import ./incident { generate }
-
-fn step_of(deduction: Deduction, before: Marks) -> Step {
-  struck = deduction.apply(dinner_habits, before) else panic("the deduction should tell something")
-  Step { deduction, before, struck }
-}
-
-fn some_family() -> Family {
-  var rng = random.new(1)
-  Family.draw(edit rng)
-}
 
 // The step's words, with each name cut to its initial.
 fn said(deduction: Deduction, before: Marks) -> Text {

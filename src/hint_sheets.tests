@@ -1,27 +1,22 @@
 import ./deduction { Grade }
+import ./drawn { lettering, pieces }
 import ./examples { family_named }
 import ./incident { generate }
 import ./marks { Marks }
 
-// Each piece of lettering, in the order in which it's drawn.
-fn lettering(page: Html) -> List<Text> {
-  page.xml().lines().filter_map(line => "{(try line.strip_suffix("</text>")).cut('>').1 else ""}")
-}
-
-fn hard_17() -> List<Html> {
+// The lettering of each page.
+fn hard_17() -> List<List<Text>> {
   incident = generate(17, :hard)
-  draw(incident, incident.steps(), :blue)
+  draw(incident, incident.steps(), :blue).map(page => lettering(page.xml()))
 }
 
 test "step 4 of hard 17 is nudged toward the sitters of chair 7" {
-  words = lettering(hard_17()[0]).join("|")
+  words = hard_17()[0].join("|")
   expect words.contains("|**4.|Try each possible sitter|chair 7|What holds whoever sits there?|5.|")
 }
 
 test "every page bears the grade and the drawing number" {
-  for page in hard_17() {
-    expect lettering(page).has("HARD") and lettering(page).has("17")
-  }
+  for page in hard_17() { expect page.has("HARD") and page.has("17") }
 }
 
 test "one page holds a nudge for every cell that there is to cross out" {
@@ -30,12 +25,10 @@ test "one page holds a nudge for every cell that there is to cross out" {
 
   var canvas = Canvas(:blue), places = Set<Text>()
   draw_nudges(edit canvas, List.filled(83, Deduction.cross_check(0)), incident.family)
-  for line in canvas.svg("").xml().lines() {
-    if not line.contains(">Match habits") { continue }
-    place = line.trim_prefix(`<text transform="translate(`).cut(')').0
-    [x, y] = place.split(',').filter_map(number => number.to_float()) else panic("it's a point")
-    expect x < right_edge - 80.0 and y < bottom
-    places.add(place)
+  for piece in pieces(canvas.svg("").xml()) {
+    if not piece.words.starts_with("Match habits") { continue }
+    expect piece.x < right_edge - 80.0 and piece.y < bottom
+    places.add("{piece.x},{piece.y}")
   }
 
   expect places.size == 83
@@ -44,7 +37,7 @@ test "one page holds a nudge for every cell that there is to cross out" {
 test "the reasons begin a new page, and each page has only whole steps" {
   incident = generate(0, each(Grade.all))
   steps = incident.steps()
-  pages = draw(incident, steps, :white).map(page => lettering(page))
+  pages = draw(incident, steps, :white).map(page => lettering(page.xml()))
   expect pages[0].has("NUDGES") and not pages[0].has("Cross out")
 
   var total = 0
@@ -58,26 +51,14 @@ test "the reasons begin a new page, and each page has only whole steps" {
   expect steps.size == total
 }
 
-// The number that follows `lead` in a line of SVG.
-fn number_after(lead: Str, line: Str) -> F64 {
-  rest = line.cut_text(lead).1 else panic("the line should have it")
-  rest.split_in(ascii_set(`,"`)).list()[0].to_float() else panic("it's a number")
-}
-
 test "the two widest names fit a nudge, in one column or two, at the habits' size or more" {
   (count, next_left) = each((1, left_edge + 100.0), (43, left_edge + 93.0))
   place = "ÆÆÆÆÆÆÆÆÆ and æÆÆÆÆÆÆÆW"
   family = family_named("{place.replace(" and", "")} Cy Di Ed Fi Gil Hal Jo")
   var canvas = Canvas(:blue)
   draw_nudges(edit canvas, List.filled(count, Deduction.two_cousins(0, 1)), family)
-  line = canvas.svg("")
-    .xml()
-    .lines()
-    .filter_map(each_line => {
-      if each_line.contains(">{place}<") { "{each_line}" } else { none }
-    })[0]
-
-  (left, size) = (number_after("translate(", line), number_after(`font-size="`, line))
+  piece = pieces(canvas.svg("").xml()).filter(one => one.words == place)[0]
+  (left, size) = (piece.x, piece.size)
   expect left
     > left_edge + number_width + exact_bold_width("Pair two cousins", title_style.size) + 1.0
   expect left + estimated_width(place, :regular, size) < next_left - 1.0 and size >= habit_size

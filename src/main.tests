@@ -2,6 +2,7 @@
 import server/scenarios {
   CommandResult, main_host, read_file, remove_file, run_command, write_file,
 }
+import ./drawn { lettering, pieces }
 
 fn with_tool(scene: fn()) {
   scenarios.run(main, autostart: false, files: [("taken", "")], scene)
@@ -188,24 +189,20 @@ test "a book's puzzles aren't left without its other files" with scenarios {
 const ours = "Priya:she:41,Tom:he:9,Zoë:she:12,Alexander:he:38,Mina:she:15,Rafael:he:22,Wen:she:30,"
   + "Oscar:he:7,Charlotte:she:19"
 
-// All the lettering of a saved file, in the order in which it's drawn.
-fn lettering(path: Str) -> Text {
-  lines = saved(path).lines()
-  lines.filter_map(line => "{try (try line.strip_suffix("</text>")).cut('>').1}").join(" ")
-}
+fn saved_words(path: Str) -> Text { lettering(saved(path)).join(" ") }
 
 test "my cousins take the made-up ones' places in hard 17" with scenarios {
   with_tool(() => {
     expect run_command("--cousins {ours} --grade hard --seed 17")
       == printing(["./dumpling-hard-17.svg", "./dumpling-hard-17-answer.svg"])
 
-    puzzle = lettering("dumpling-hard-17.svg")
+    puzzle = saved_words("dumpling-hard-17.svg")
     expect puzzle.contains("Rafael GENERAL NOTES") and puzzle.contains("habit of refusal Priya 41 ")
     expect puzzle.contains(
       "Charlotte 19 Passes to whoever sits beside her brother Tom, on Tom’s left."
     )
 
-    answer = lettering("dumpling-hard-17-answer.svg")
+    answer = saved_words("dumpling-hard-17-answer.svg")
     expect answer.contains("Priya ate it, in chair 6.") and answer.contains("Rafael chair 3")
     expect answer.contains("this left her no choice.")
   })
@@ -218,7 +215,7 @@ test "my cousins may be of any age, on the paper and in the folder named" with s
     expect run_command("--cousins {list} -s 5 --paper white -o dinner")
       == printing(["dinner/dumpling-easy-5.svg", "dinner/dumpling-easy-5-answer.svg"])
 
-    puzzle = lettering("dinner/dumpling-easy-5.svg")
+    puzzle = saved_words("dinner/dumpling-easy-5.svg")
     expect puzzle.contains("Émile 99 ") and puzzle.contains("Bo 1 ")
   })
 }
@@ -238,7 +235,7 @@ test "a book has my cousins on the sheets and the hints, and its usual first pag
 
     expect pages("dumpling-book-15.html") == puzzles
     expect pages("dumpling-book-15-answers.html") == answers
-    expect lettering("dumpling-book-15-hints.html")
+    expect saved_words("dumpling-book-15-hints.html")
       .contains("Chair 7 holds Alexander, Zoë or Oscar.")
   })
 }
@@ -406,7 +403,7 @@ test "Desmond is made smaller on his chair, whether he's made up or mine" with s
   arguments = each("-s 47", "--cousins {mine} --grade hard --seed 17")
   with_tool(() => {
     answer = saved(run_command(arguments).stdout.lines()[1])
-    on_chair = answer.lines().filter(line => line.contains("middle") and line.contains(">Desmond<"))
-    expect on_chair.size == 1 and on_chair[0].contains(`font-size="3.16"`)
+    on_chair = pieces(answer).filter(piece => piece.anchor == "middle" and piece.words == "Desmond")
+    expect on_chair.size == 1 and on_chair[0].size == 3.16
   })
 }

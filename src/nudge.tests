@@ -1,10 +1,9 @@
-import random
 import ./deduction { deductions_up_to }
+import ./examples { some_family }
 import ./kind { kind_of }
 
 test "a nudge names chairs or cousins, and never both" {
-  var rng = random.new(1)
-  family = Family.draw(edit rng)
+  family = some_family()
   for deduction in deductions_up_to(:hard) {
     kind = kind_of(deduction)
     words = "{kind.title} {where_to_look(deduction, family)} {question(kind)}"

@@ -1,4 +1,5 @@
 import random
+import ./drawn { pieces }
 import ./family { Family }
 import ./lettering { exact_bold_width }
 
@@ -62,8 +63,7 @@ test "a count of seats has a patch as long as its bold lettering" {
 fn gap_to_ring(name: Str, chair: Chair) -> F64 {
   var canvas = Canvas(:blue)
   write_name(edit canvas, chair, name)
-  svg = canvas.svg("").xml()
-  size = svg.cut_text(`font-size="`).1?.cut('"').0.to_float() else panic("it has a size")
+  size = pieces(canvas.svg("").xml())[0].size
 
   // A tail or an accent reaches 0.57 of the size from the middle. The ring's inner edge is at 7.65.
   7.65 - (exact_bold_width(name, size) / 2.0).hypot(0.57 * size)

@@ -1,5 +1,5 @@
 import random
-import ./examples { dinner }
+import ./examples { dinner, some_family }
 import ./habit { Habit }
 
 test "every habit fits on its two lines" (seed: u64, owner: Line, habit: Habit) {
@@ -11,14 +11,14 @@ test "every habit fits on its two lines" (seed: u64, owner: Line, habit: Habit) 
 }
 
 test "the grids are printed with a ring for each clue, and no others" {
-  var rng = random.new(1), canvas = Canvas(:blue)
-  draw_schedule(edit canvas, dinner([(1, 5), (0, 2)], [3]), Family.draw(edit rng))
+  var canvas = Canvas(:blue)
+  draw_schedule(edit canvas, dinner([(1, 5), (0, 2)], [3]), some_family())
   expect canvas.svg("").xml().count(`stroke="#b0401a"`) == 3
 }
 
 test "the route starts with a name only if the first chair's is given" {
-  var rng = random.new(1), canvas = Canvas(:blue)
-  family = Family.draw(edit rng)
+  var canvas = Canvas(:blue)
+  family = some_family()
   chair = each(0, 1)
   puzzle = dinner([], [chair])
   draw_route_spaces(edit canvas, puzzle, family)
