@@ -2,9 +2,7 @@
 // and main_saving have the rest, and share the helpers here.
 import server/scenarios { CommandResult, main_host, read_file, run_command, write_file }
 
-pub fn with_tool(scene: fn()) {
-  scenarios.run(main, autostart: false, files: [("taken", "")], scene)
-}
+pub fn with_tool(scene: fn()) { scenarios.run(main, autostart: false, scene) }
 
 pub fn printing(paths: [Text]) -> CommandResult { CommandResult { stdout: "{paths.join("\n")}\n" } }
 
@@ -20,7 +18,9 @@ pub fn pages(path: Str) -> List<Text> {
 // Every file on the machine, with its contents.
 pub fn all_files() -> Map<Text, List<u8>> { main_host().edit_disk(disk => copy disk.files) }
 
-// In the order in which they're printed.
+// A run's paths, in the order in which they're printed.
+pub fn sheet_paths(start: Str) -> List<Text> { ["", "-answer"].map(part => "{start}{part}.svg") }
+
 pub fn book_paths(start: Str) -> List<Text> {
   ["", "-hints", "-answers"].map(part => "{start}{part}.html")
 }

@@ -2,7 +2,7 @@
 import server/scenarios {
   CommandResult, main_host, read_file, remove_file, run_command, write_file,
 }
-import ./main { all_files, book_paths, printing, saved, with_tool }
+import ./main { all_files, book_paths, printing, saved, sheet_paths, with_tool }
 import ./main_cousins { ours }
 
 test "sheets of the same name are replaced" with scenarios {
@@ -23,52 +23,29 @@ fn expect_unsaved(arguments: Str, path: Str, reason: Str) {
   for name, contents in all_files() { expect before.get(name) == contents }
 }
 
-test "a folder that can't be made exits with 1" with scenarios {
-  with_tool(() => {
-    expect run_command("-s 1 -o taken")
-      == CommandResult { exit_code: 1, stderr: "no-you-have-it: \"taken\": it isn't a folder\n" }
-  })
-}
-
-test "a book's folder that can't be made exits with 1" with scenarios {
+test "a file in the folder's place is left as it is, and nothing is saved" with scenarios {
+  job = each("-g easy", "--book easy:1")
   with_tool(() => {
     write_file("club", "not a folder\n")
-    expect run_command("--book easy:1 --seed 1 --out club")
-      == CommandResult { exit_code: 1, stderr: "no-you-have-it: \"club\": it isn't a folder\n" }
+    expect_unsaved("{job} --seed 1 --out club", "club", "it isn't a folder")
   })
 }
 
-test "no puzzle is left without its answer" with scenarios {
+test "a folder in any file's place leaves the earlier files, and no new one" with scenarios {
+  (arguments, paths) = each(
+    ("-g medium -s 2", sheet_paths("./dumpling-medium-2")),
+    ("-s 5 -o club", sheet_paths("club/dumpling-easy-5")),
+    ("--book hard:1 -s 5", book_paths("./dumpling-book-5")),
+  )
+  blocked = each(paths)
+  has_earlier_files = each(true, false)
   with_tool(() => {
-    write_file("dumpling-easy-1-answer.svg/in-the-way", "")
-    expect run_command("-s 1").exit_code == 1
-    expect read_file("dumpling-easy-1.svg") is none
-  })
-}
+    write_file("{blocked}/note.txt", "a folder is in the way\n")
+    for path in paths {
+      if has_earlier_files and path != blocked { write_file(path, "old {path}\n") }
+    }
 
-test "a book's puzzles aren't left without its other files" with scenarios {
-  blocked = each(book_paths("dumpling-book-1")[1..])
-  with_tool(() => {
-    write_file("{blocked}/in-the-way", "")
-    result = run_command("--book easy:1 -s 1")
-    expect result.exit_code == 1 and result.stdout == ""
-    expect read_file("dumpling-book-1.html") is none
-  })
-}
-
-test "a folder in the hints' place leaves the earlier puzzles and answers" with scenarios {
-  with_tool(() => {
-    write_file("dumpling-book-5.html", "old puzzles\n")
-    write_file("dumpling-book-5-answers.html", "old answers\n")
-    write_file("dumpling-book-5-hints.html/note.txt", "a folder is in the way\n")
-    expect_unsaved("--book hard:1 -s 5", "./dumpling-book-5-hints.html", "it's a folder")
-  })
-}
-
-test "a folder in the puzzle's place leaves no new answer" with scenarios {
-  with_tool(() => {
-    write_file("club/dumpling-easy-5.svg/note.txt", "a folder is in the way\n")
-    expect_unsaved("-s 5 -o club", "club/dumpling-easy-5.svg", "it's a folder")
+    expect_unsaved(arguments, blocked, "it's a folder")
   })
 }
 
