@@ -1,6 +1,6 @@
 // These tests run the real main on a simulated machine, for one puzzle. main_books, main_cousins
 // and main_saving have the rest, and share the helpers here.
-import server/scenarios { CommandResult, main_host, read_file, run_command, write_file }
+import server/scenarios { CommandResult, main_host, read_file, run_command }
 
 pub fn with_tool(scene: fn()) { scenarios.run(main, autostart: false, scene) }
 
@@ -37,6 +37,13 @@ test "it saves two sheets that are named for their grade and seed" with scenario
   })
 }
 
+test "a puzzle may have the largest seed" with scenarios {
+  with_tool(() => {
+    expect run_command("-g hard -s 18446744073709551615 --out new/folder")
+      == printing(sheet_paths("new/folder/dumpling-hard-18446744073709551615"))
+  })
+}
+
 test "with no options it draws an easy puzzle here, which its seed repeats" with scenarios {
   with_tool(() => {
     name = run_command("").stdout.lines()[0].trim_prefix("./")
@@ -67,10 +74,17 @@ test "the paper changes nothing but the colors" with scenarios {
   })
 }
 
-test "a wrong option exits with 2" with scenarios {
-  arguments = each("--grade fiendish", "--seed -1", "--seed 18446744073709551616", "extra")
+test "a wrong option exits with 2, is named and saves nothing" with scenarios {
+  (arguments, culprit) = each(
+    ("--grade fiendish", "grade"),
+    ("--grade fiendish --seed 1", "grade"),
+    ("--seed -1", "seed"),
+    ("--seed 18446744073709551616", "seed"),
+    ("extra", "operands"),
+  )
   with_tool(() => {
     result = run_command(arguments)
-    expect result.exit_code == 2 and result.stdout == "" and result.stderr != ""
+    expect result.exit_code == 2 and result.stdout == "" and result.stderr.contains(culprit)
+    expect all_files().is_empty()
   })
 }

@@ -1,7 +1,7 @@
 // Runs main with --cousins.
-import server/scenarios { read_file, run_command }
+import server/scenarios { run_command }
 import ./drawn { lettering, pieces }
-import ./main { all_files, book_paths, pages, printing, saved, with_tool }
+import ./main { all_files, book_paths, pages, printing, saved, sheet_paths, with_tool }
 
 pub const ours =
   "Priya:she:41,Tom:he:9,Zoë:she:12,Alexander:he:38,Mina:she:15,Rafael:he:22,Wen:she:30,"
@@ -40,6 +40,16 @@ test "my cousins may be of any age, on the paper and in the folder named" with s
 
     puzzle = saved_words("dinner/dumpling-easy-5.svg")
     expect puzzle.contains("Émile 99 ") and puzzle.contains("Bo 1 ")
+  })
+}
+
+test "two names may differ only by an accent" with scenarios {
+  with_tool(() => {
+    expect run_command("--cousins {ours.replace("Mina", "Zoe")} --grade medium --seed 3")
+      == printing(sheet_paths("./dumpling-medium-3"))
+
+    puzzle = saved_words("dumpling-medium-3.svg")
+    expect puzzle.contains("Zoe 15 ") and puzzle.contains("Zoë 12 ")
   })
 }
 
@@ -96,17 +106,18 @@ test "a list that can't be used exits with 2, says why and saves nothing" with s
     ("Alexander", "Alexandros", "the name Alexandros {letters}"),
     ("Tom", "T0m", "the name T0m {letters}"),
     ("Tom:he", "Tom:it", "the name Tom has to be followed by he or she"),
+    ("Tom:he", "Tom:He", "the name Tom has to be followed by he or she"),
     (":41", ":100", "the age of Priya has to be a whole number from 1 to 99"),
     (":41", ":9", "the ages of Priya and Tom {twins}"),
     ("Mina:she:15", "Mina:she:12", "the ages of \"Zoë\" and Mina {twins}"),
     ("Priya", "Tom", "two people are named Tom, and a habit has to tell them apart"),
+    ("Oscar", "TOM", "two people are named TOM, and a habit has to tell them apart"),
   )
   with_tool(() => {
     result = run_command("--cousins {ours.replace(right, wrong)} --seed 1{book}")
     expect result.exit_code == 2 and result.stdout == ""
     expect result.stderr == "no-you-have-it: --cousins: {message} (see --help)\n"
-    for path in book_paths("dumpling-book-1") { expect read_file(path) is none }
-    for part in ["", "-answer"] { expect read_file("dumpling-easy-1{part}.svg") is none }
+    expect all_files().is_empty()
   })
 }
 

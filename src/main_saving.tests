@@ -6,11 +6,12 @@ import ./main { all_files, book_paths, printing, saved, sheet_paths, with_tool }
 import ./main_cousins { ours }
 
 test "sheets of the same name are replaced" with scenarios {
+  seed = each(0, 1)
+  paths = sheet_paths("./dumpling-easy-{seed}")
   with_tool(() => {
-    names = ["dumpling-easy-1.svg", "dumpling-easy-1-answer.svg"]
-    for name in names { write_file(name, "old") }
-    expect run_command("-s 1").exit_code == 0
-    for name in names { expect saved(name).lines()[1].starts_with("<svg") }
+    for path in paths { write_file(path, "old") }
+    expect run_command("--seed {seed}") == printing(paths)
+    for path in paths { expect saved(path).lines()[1].starts_with("<svg") }
   })
 }
 
