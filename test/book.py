@@ -1,13 +1,11 @@
 """Makes books, and reads their pages by what's drawn where."""
 import io
-import os
 import re
-import subprocess
 import sys
 import xml.etree.ElementTree as ElementTree
 from collections import namedtuple
-from pathlib import Path
 
+import program
 from sheet import GRADES, SVG, Sheet, read_text
 
 # The pages of each file, as SVG.
@@ -53,8 +51,7 @@ def sheet(svg):
 
 
 def saved_pages(*options):
-    paths = subprocess.check_output([os.environ["PROGRAM"], *map(str, options)], text=True).splitlines()
-    return [re.findall(r"<svg .*?</svg>", Path(path).read_text("utf-8"), re.S) for path in paths]
+    return [re.findall(r"<svg .*?</svg>", path.read_text("utf-8"), re.S) for path in program.saved_paths(*options)]
 
 
 def saved_book(plan, seed, paper="blue", options=()):

@@ -7,6 +7,7 @@ import subprocess
 import sys
 from pathlib import Path
 
+import program
 from sheet import same
 
 
@@ -25,13 +26,11 @@ if not shutil.which("chromium"):
     sys.exit()
 
 for paper in ("blue", "white"):
-    command = [os.environ["PROGRAM"], "--seed", "1", "--paper", paper, "--out", paper]
-    paths = subprocess.check_output(command, text=True).splitlines()
-    same([printed_pages(Path(path).resolve()) for path in paths], [[(210, 297)]] * 2)
+    paths = program.saved_paths("--seed", 1, "--paper", paper, "--out", paper)
+    same([printed_pages(path.resolve()) for path in paths], [[(210, 297)]] * 2)
 
 for plan, paper in (("easy:1", "white"), ("easy:17,medium:17,hard:16", "blue")):
-    command = [os.environ["PROGRAM"], "--book", plan, "--seed", "1", "--paper", paper, "--out", paper]
-    for path in map(Path, subprocess.check_output(command, text=True).splitlines()):
+    for path in program.saved_paths("--book", plan, "--seed", 1, "--paper", paper, "--out", paper):
         html = path.read_text("utf-8")
         assert not re.search(r"<script|<link|src=|href=|@import", html), f"{path} doesn't stand alone"
         same(printed_pages(path.resolve()), [(210, 297)] * html.count("<svg "))

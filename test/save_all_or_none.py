@@ -2,9 +2,9 @@
 """Checks on a real disk that a run replaces all of an earlier one's files, or none."""
 import os
 import resource
-import subprocess
 from pathlib import Path
 
+import program
 from families import FAMILIES
 from sheet import same
 
@@ -15,8 +15,7 @@ JOBS = [(["--book", "easy:6"], ["--book", "hard:6"], 300 * 1024), ([], ["--cousi
 def run(home, options, max_bytes=None):
     def limit():
         resource.setrlimit(resource.RLIMIT_FSIZE, (max_bytes, max_bytes))
-    return subprocess.run([os.environ["PROGRAM"], "--seed", "5", *options], cwd=home, capture_output=True,
-                          text=True, preexec_fn=limit if max_bytes else None)
+    return program.run("--seed", 5, *options, cwd=home, preexec_fn=limit if max_bytes else None)
 
 
 def state(home):

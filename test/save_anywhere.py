@@ -4,8 +4,9 @@
 The limits in package.stet only judge links on a real disk, so this runs the built program.
 """
 import os
-import subprocess
 from pathlib import Path
+
+import program
 
 # The options for each job, and the files that it saves.
 JOBS = [([], ["dumpling-easy-1.svg", "dumpling-easy-1-answer.svg"]),
@@ -35,8 +36,7 @@ def saves_there(top, out, job, names):
     lay_out(top)
     home = top / "home"
     option = ["--out", out.format(home=home)] if out else []
-    run = subprocess.run([os.environ["PROGRAM"], "--seed", "1", *job, *option], cwd=home,
-                         capture_output=True, text=True)
+    run = program.run("--seed", 1, *job, *option, cwd=home)
     expected = [home.joinpath(*option[1:], name).resolve() for name in names]
     printed = [(home / line).resolve() for line in run.stdout.splitlines()]
     return (run.returncode, run.stderr, printed, files_under(top)) == (0, "", expected, set(expected))

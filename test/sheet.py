@@ -1,12 +1,12 @@
 """Reads a saved sheet by what's drawn where. Nothing in test/ shares code with the program."""
 import contextlib
 import math
-import os
 import re
-import subprocess
 import sys
 import xml.etree.ElementTree as ElementTree
 from collections import namedtuple
+
+import program
 
 SVG = "{http://www.w3.org/2000/svg}"
 RED = "#b0401a"
@@ -189,9 +189,8 @@ def drawings(seeds):
 @contextlib.contextmanager
 def saved_sheets(grade, seed):
     """Runs the program for a puzzle and its answer, and says which they were if a check fails."""
-    command = [os.environ["PROGRAM"], "--grade", grade, "--seed", str(seed)]
     try:
-        yield map(Sheet, subprocess.check_output(command, text=True).splitlines())
+        yield map(Sheet, program.saved_paths("--grade", grade, "--seed", seed))
     except Exception:
         print(f"in {grade} {seed}:", file=sys.stderr)
         raise
