@@ -5,8 +5,8 @@ import sys
 
 import ink
 from book import Page, books, hints_by_puzzle, rows, saved_book, saved_pages, sheet
-from follow_the_working import read_steps
 from sheet import GRADES, same
+from working import read_steps
 
 QUESTIONS = {}
 

@@ -1,4 +1,4 @@
-"""Lists for --cousins: the ticket's two, and some that are as awkward as the rules allow."""
+"""Lists for --cousins: two ordinary families, and some that are as awkward as the rules allow."""
 from collections import namedtuple
 
 Guest = namedtuple("Guest", "name pronoun age")

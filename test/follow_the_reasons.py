@@ -10,8 +10,8 @@ import sys
 import case
 from book import books, hints_by_puzzle, rows, saved_book, sheet
 from case import DIGITS, NAME, NAMES, Case, digits, hear, names
-from follow_the_working import Reader, follow, gain_in_words, read_steps, targets_in
 from sheet import ATE, CHAIRS, same
+from working import Reader, follow, gain_in_words, read_steps, targets_in
 
 # Here a habit adds nothing to a case, and one cousin would have to be in two chairs.
 RARE = [("hard", 65), ("medium", 299)]

@@ -11,8 +11,8 @@ import unicodedata
 
 from book import books, hints_by_puzzle, rows, sheet
 from families import FAMILIES, eldest_first
-from follow_the_working import read_steps
 from sheet import same
+from working import read_steps
 
 SEEDS = range(12, 20)
 
