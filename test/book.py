@@ -1,12 +1,9 @@
 """Makes books, and reads their pages by what's drawn where."""
-import io
 import re
-import sys
-import xml.etree.ElementTree as ElementTree
 from collections import namedtuple
 
 import program
-from sheet import GRADES, SVG, Sheet, read_text
+from sheet import GRADES, Page, chosen_seeds
 
 # The pages of each file, as SVG.
 Book = namedtuple("Book", "teaching puzzles hints answers")
@@ -14,15 +11,7 @@ Hint = namedtuple("Hint", "stars number kind where rest")
 Row = namedtuple("Row", "label habit words")
 
 
-class Page(Sheet):
-    """A page with no plan on it."""
-
-    def __init__(self, svg):
-        self.texts = [read_text(element) for element in ElementTree.fromstring(svg).iter(SVG + "text")]
-
-    def title_block(self):
-        return [text.words for text in self.texts_within(0, 273, 170, 297) if text.bold]
-
+class HintPage(Page):
     def hints(self):
         """Each has the lettering between its own number and the next."""
         texts = self.texts_within(0, 33, 210, 273)
@@ -46,10 +35,6 @@ def rows(hint):
     return [Row(label, " ".join(habit), " ".join(words)) for label, habit, words in found]
 
 
-def sheet(svg):
-    return Sheet(io.StringIO(svg))
-
-
 def saved_pages(*options):
     return [re.findall(r"<svg .*?</svg>", path.read_text("utf-8"), re.S) for path in program.saved_paths(*options)]
 
@@ -61,7 +46,7 @@ def saved_book(plan, seed, paper="blue", options=()):
 
 def hints_by_puzzle(book):
     found = []
-    for page in map(Page, book.hints):
+    for page in map(HintPage, book.hints):
         if page.title_block()[0] == "NUDGES":
             found.append([])
         found[-1].append(page)
@@ -69,8 +54,8 @@ def hints_by_puzzle(book):
 
 
 def books(seeds, *options):
-    """Books that have each grade of each seed. The script's arguments may give another range of seeds."""
-    chosen = range(*map(int, sys.argv[1:])) if sys.argv[1:] else seeds
+    """Books that have each grade of each seed."""
+    chosen = chosen_seeds(seeds)
     for start in range(0, len(chosen), 50):
         some = chosen[start:start + 50]
         for grade in GRADES:

@@ -4,8 +4,8 @@ import re
 import sys
 
 import ink
-from book import Page, books, hints_by_puzzle, rows, saved_book, saved_pages, sheet
-from sheet import GRADES, same
+from book import books, hints_by_puzzle, rows, saved_book, saved_pages
+from sheet import GRADES, Page, Sheet, same
 from working import read_steps
 
 QUESTIONS = {}
@@ -39,7 +39,7 @@ def check_nudge(nudge, taught, names):
 def check(drawings, book):
     teaching, hints = Page(book.teaching), hints_by_puzzle(book)
     taught = taught_grades(teaching)
-    habit_size = max(text.size for text in sheet(book.puzzles[0]).texts if text.words.startswith("Passes "))
+    habit_size = max(text.size for text in Sheet(book.puzzles[0]).texts if text.words.startswith("Passes "))
     same(len(taught), 10)
     check_lettering(teaching, habit_size)
     same([len(book.puzzles), len(hints), len(book.answers)], [len(drawings)] * 3)
@@ -51,10 +51,10 @@ def check(drawings, book):
                 check_lettering(page, habit_size)
 
             nudges, reasons = pages[0].hints(), [hint for page in pages[1:] for hint in page.hints()]
-            same([nudge[:2] for nudge in nudges], [step[:2] for step in read_steps(sheet(answer))])
+            same([nudge[:2] for nudge in nudges], [step[:2] for step in read_steps(Sheet(answer))])
             same([hint[:4] for hint in reasons], [nudge[:4] for nudge in nudges])
             same({rows(hint)[-1].label for hint in reasons}, {"That settles"})
-            names = set(sheet(puzzle).cousins())
+            names = set(Sheet(puzzle).cousins())
             for nudge in nudges:
                 check_nudge(nudge, taught, names)
         except Exception:

@@ -101,8 +101,7 @@ def check_no_habit_is_bound_for_chair_1(puzzle):
 
 
 def check_title_block(sheet, kind, grade, seed):
-    same([text.words for text in sheet.texts_within(0, 273, 170, 297) if text.bold],
-         [kind, grade.upper(), str(seed)])
+    same(sheet.title_block(), [kind, grade.upper(), str(seed)])
     assert ADVICE[grade] in sheet.words_within(0, 273, 210, 297)
 
 

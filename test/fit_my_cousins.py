@@ -1,8 +1,9 @@
 #!/usr/bin/env python3
 """Checks that with --cousins, no lettering overlaps or leaves its space, however wide the names are."""
 import ink
-from book import Page, books, sheet
+from book import books
 from families import FAMILIES, eldest_first
+from sheet import Page, Sheet
 
 
 def strays(texts, left, top, right, bottom):
@@ -43,7 +44,7 @@ faults = []
 for family in FAMILIES:
     names = {guest.name for guest in eldest_first(family)}
     for drawings, book in books(range(10), "--cousins", family):
-        for drawing, puzzle, answer in zip(drawings, map(sheet, book.puzzles), map(sheet, book.answers)):
+        for drawing, puzzle, answer in zip(drawings, map(Sheet, book.puzzles), map(Sheet, book.answers)):
             faults += [f"{drawing}: {fault}" for fault in (
                 *faults_on_either(puzzle, names), *faults_on_puzzle(puzzle),
                 *faults_on_either(answer, names), *faults_on_answer(answer))]

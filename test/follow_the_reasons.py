@@ -8,9 +8,9 @@ import re
 import sys
 
 import case
-from book import books, hints_by_puzzle, rows, saved_book, sheet
+from book import books, hints_by_puzzle, rows, saved_book
 from case import DIGITS, NAME, NAMES, Case, digits, hear, names
-from sheet import ATE, CHAIRS, same
+from sheet import ATE, CHAIRS, Sheet, same
 from working import Reader, follow, gain_in_words, read_steps, targets_in
 
 # Here a habit adds nothing to a case, and one cousin would have to be in two chairs.
@@ -169,8 +169,8 @@ def check(drawings, book):
     """Returns the kinds of step that it met."""
     kinds = set()
     for (grade, seed), puzzle, pages, answer in zip(drawings, book.puzzles, hints_by_puzzle(book), book.answers):
-        solver, answer_reader = Solver(sheet(puzzle)), Reader(sheet(puzzle))
-        hints, steps = [hint for page in pages[1:] for hint in page.hints()], read_steps(sheet(answer))
+        solver, answer_reader = Solver(Sheet(puzzle)), Reader(Sheet(puzzle))
+        hints, steps = [hint for page in pages[1:] for hint in page.hints()], read_steps(Sheet(answer))
         same(len(hints), len(steps))
         for hint, step in zip(hints, steps):
             try:

@@ -9,9 +9,9 @@ import re
 import sys
 import unicodedata
 
-from book import books, hints_by_puzzle, rows, sheet
+from book import books, hints_by_puzzle, rows
 from families import FAMILIES, eldest_first
-from sheet import same
+from sheet import Sheet, same
 from working import read_steps
 
 SEEDS = range(12, 20)
@@ -89,9 +89,9 @@ def check(drawings, usual, ours, guests):
     hints = [hints_by_puzzle(book) for book in (usual, ours)]
     for at, (grade, seed) in enumerate(drawings):
         try:
-            cast = Cast(sheet(usual.puzzles[at]), guests)
-            check_puzzle(cast, sheet(usual.puzzles[at]), sheet(ours.puzzles[at]))
-            check_answer(cast, sheet(usual.answers[at]), sheet(ours.answers[at]))
+            cast = Cast(Sheet(usual.puzzles[at]), guests)
+            check_puzzle(cast, Sheet(usual.puzzles[at]), Sheet(ours.puzzles[at]))
+            check_answer(cast, Sheet(usual.answers[at]), Sheet(ours.answers[at]))
             check_hints(cast, hints[0][at], hints[1][at])
         except Exception:
             print(f"in {grade} {seed}, with {guests}:", file=sys.stderr)

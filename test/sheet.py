@@ -55,12 +55,35 @@ def read_text(element):
     return Text(at, element.text, size, element.get("font-weight") == "bold", anchor, turn)
 
 
-class Sheet:
-    def __init__(self, path):
-        root = ElementTree.parse(path).getroot()
-        self.texts = [read_text(element) for element in root.iter(SVG + "text")]
+class Page:
+    """The lettering of any page."""
+
+    def __init__(self, svg):
+        self.root = ElementTree.fromstring(svg)
+        self.texts = [read_text(element) for element in self.root.iter(SVG + "text")]
+
+    def text(self, pattern):
+        return one(text for text in self.texts if re.fullmatch(pattern, text.words))
+
+    def texts_within(self, left, top, right, bottom):
+        """In the order in which they're read: down the page, and then across."""
+        inside = [text for text in self.texts if left <= text.at[0] < right and top < text.at[1] < bottom]
+        return sorted(inside, key=lambda text: text.at[::-1])
+
+    def words_within(self, *edges):
+        return " ".join(text.words for text in self.texts_within(*edges))
+
+    def title_block(self):
+        return [text.words for text in self.texts_within(0, 273, 170, 297) if text.bold]
+
+
+class Sheet(Page):
+    """A puzzle or an answer, which has a plan of the table."""
+
+    def __init__(self, svg):
+        super().__init__(svg)
         self.circles, self.heads, self.lines = [], [], []
-        for element in root.iter(SVG + "path"):
+        for element in self.root.iter(SVG + "path"):
             self.add_shape(element)
 
         self.bowls = {int(text.words): text.at for text in self.texts if text.size == 3.8}
@@ -77,17 +100,6 @@ class Sheet:
             self.heads.append(Head(spots[0], middle(spots[1:]), element.get("fill")))
         elif commands in ("ML", "MLL", "MA", "MQ"):
             self.lines.append(Line(spots, stroke, element.get("stroke-dasharray") != "none"))
-
-    def text(self, pattern):
-        return one(text for text in self.texts if re.fullmatch(pattern, text.words))
-
-    def texts_within(self, left, top, right, bottom):
-        """In the order in which they're read: down the page, and then across."""
-        inside = [text for text in self.texts if left <= text.at[0] < right and top < text.at[1] < bottom]
-        return sorted(inside, key=lambda text: text.at[::-1])
-
-    def words_within(self, *edges):
-        return " ".join(text.words for text in self.texts_within(*edges))
 
     def chair_near(self, point):
         return min(CHAIRS, key=lambda chair: math.dist(point, self.bowls[chair]))
@@ -180,17 +192,21 @@ class Sheet:
         return Grid({(row, column) for row in rows for column in columns}, set(rings), crosses)
 
 
+def chosen_seeds(usual):
+    """The script's arguments may give another range of seeds."""
+    return range(*map(int, sys.argv[1:])) if sys.argv[1:] else usual
+
+
 def drawings(seeds):
-    """Each grade of each seed. The script's arguments may give another range of seeds."""
-    chosen = range(*map(int, sys.argv[1:])) if sys.argv[1:] else seeds
-    return [(grade, seed) for seed in chosen for grade in GRADES]
+    """Each grade of each seed."""
+    return [(grade, seed) for seed in chosen_seeds(seeds) for grade in GRADES]
 
 
 @contextlib.contextmanager
 def saved_sheets(grade, seed):
     """Runs the program for a puzzle and its answer, and says which they were if a check fails."""
     try:
-        yield map(Sheet, program.saved_paths("--grade", grade, "--seed", seed))
+        yield [Sheet(path.read_text("utf-8")) for path in program.saved_paths("--grade", grade, "--seed", seed)]
     except Exception:
         print(f"in {grade} {seed}:", file=sys.stderr)
         raise
