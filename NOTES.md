@@ -28,7 +28,6 @@
 
 ## Other rules
 ### Puzzles
-- Chair 1 is where the plate was first set down.
 - Left and right are a seated cousin's own, facing the table. Left is clockwise on the plan.
 - A seating in which a habit points at its own cousin doesn't fit, even if that's the ninth cousin.
 - An arrow is one of the eight passes that were made, and doesn't say which.
@@ -50,7 +49,9 @@
   examples are another family, even if one of mine has the same name.
 - On the teaching page and the hints, nothing is smaller than an ordinary habit, not even the title
   block's small print.
-- A nudge ends with a question, which is the same for every step of its kind.
+- A nudge names a deduction from the teaching page, and chairs or cousins but not both. It ends with a
+  question, which is the same for every step of its kind.
+- No step of the reasons is split between pages.
 - A step that pairs two cousins or two chairs weighs no habit, so its reasons have no line for each.
 - In the reasons, a case may say what it would force, even if a later step finds that it's so.
 
