@@ -58,7 +58,6 @@
 ### My cousins
 - A list of cousins has no spaces or signs, and `he` and `she` are in lower case. Latin-1's letters
   are À to ÿ, with Æ, Ð, Ø, Þ and ß.
-- A name keeps its small first letter even at the start of a sentence.
 - Where an answer lists cousins by initial, one of mine is named in full if the initial is a small
   letter, an I, or another cousin's too. Case and accents don't tell initials apart.
 - The marginal note that there's no cousin I gives way to another if one of mine has that initial.

@@ -64,10 +64,10 @@ one puzzle or a book.
 
     tmp/main --cousins Priya:she:41,Tom:he:9,Zoë:she:12,Alexander:he:38,Mina:she:15,Rafael:he:22,Wen:she:30,Oscar:he:7,Charlotte:she:19
 
-A name has 2 to 9 letters, from A to Z or the accented letters of Latin-1, and is printed as typed. A
-letter and an accent after it, as in pasted text, count as the one accented letter. An age is a whole
-number from 1 to 99. No two may have the same name or the same age, since the habits go by both, so
-give one of a pair of twins the nearest age that's free.
+A name has 2 to 9 letters, from A to Z or the accented letters of Latin-1, and is printed as typed,
+even at the start of a sentence. A letter and an accent after it, as in pasted text, count as the one
+accented letter. An age is a whole number from 1 to 99. No two may have the same name or the same age,
+since the habits go by both, so give one of a pair of twins the nearest age that's free.
 
 A grade and drawing number give the same puzzle as without the option, with your eldest in place of
 its eldest, and so on down. Who is whose brother or sister is still made up.
